@@ -1,0 +1,1 @@
+# files: legacy/pack_codes.py
