@@ -1,0 +1,63 @@
+// A number that's only known to lie between two ends. A fixed number has equal ends.
+import ./ratios { Ratio, at_most, less, products_keep_order }
+
+pub type Range { pub readonly low: Ratio, pub readonly high: Ratio }
+  claim at_most(@low, @high)
+
+pub spec fn Range.holds(self, actual: Ratio) -> Bool {
+  at_most(@low, actual) and at_most(actual, @high)
+}
+
+pub spec fn Range.varies(self) -> Bool { less(@low, @high) }
+
+pub fn Range.between(low: Ratio, high: Ratio) -> Range {
+  require not high.is_below(low)
+
+  Range { low, high }
+}
+
+pub fn Range.exactly(number: Ratio) -> Range { Range { low: number, high: number } }
+
+pub spec fn Range.is_product(self, a: Range, b: Range) -> Bool {
+  @low.is_product(a.low, b.low) and @high.is_product(a.high, b.high)
+}
+
+pub fn Range.times(self, other: Range) -> Range {
+  claim result.is_product(self, other)
+  claim result.varies() == (@varies() or other.varies())
+
+  low = @low.times(other.low)
+  high = @high.times(other.high)
+  proof products_keep_order(@low, @high, other.low, other.high, low, high)
+  Range { low, high }
+}
+
+// Whatever two numbers turn out to be, their product is in the range that was worked out for it.
+pub proof fn no_product_is_left_out(a: Range, b: Range, ab: Range, x: Ratio, y: Ratio, xy: Ratio) {
+  require a.holds(x) and b.holds(y) and ab.is_product(a, b) and xy.is_product(x, y)
+
+  claim ab.holds(xy)
+
+  products_keep_order(a.low, x, b.low, y, ab.low, xy)
+  products_keep_order(x, a.high, y, b.high, xy, ab.high)
+}
+
+pub fn Range.over(self, other: Range) -> Range {
+  claim result.varies() == (@varies() or other.varies())
+
+  @times(other.inverse())
+}
+
+fn Range.inverse(self) -> Range {
+  claim every actual: Ratio {
+    if @holds(actual) { result.holds(actual.inverse()) }
+  }
+
+  Range { low: @high.inverse(), high: @low.inverse() }
+}
+
+// Writes "9-11", or "9" for a fixed number. Ends that differ are both shown, even if they round
+// alike.
+pub fn Range.written(self, write: fn(Ratio) -> Text) -> Text {
+  if @low.is_below(@high) { "{write(@low)}-{write(@high)}" } else { write(@low) }
+}

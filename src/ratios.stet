@@ -1,0 +1,103 @@
+// Exact fractions above zero. Nothing is rounded until it's printed, so a need of exactly three
+// cases never turns into four, and no nesting is deep enough to overflow.
+import big { Nat }
+
+// It isn't kept in lowest terms, so use `is_below` to compare two.
+pub type Ratio { pub readonly top: Nat, pub readonly bottom: Nat }
+  claim @top.value() > 0 and @bottom.value() > 0
+
+pub spec fn less(a: Ratio, b: Ratio) -> Bool {
+  a.top.value() * b.bottom.value() < b.top.value() * a.bottom.value()
+}
+
+pub spec fn at_most(a: Ratio, b: Ratio) -> Bool { not less(b, a) }
+
+pub fn Ratio.new(top: Int, bottom: Int = 1) -> Ratio {
+  require top > 0 and bottom > 0
+  claim result.top.value() == top and result.bottom.value() == bottom
+
+  Ratio { top: Nat.from_u64(u64(top)), bottom: Nat.from_u64(u64(bottom)) }
+}
+
+pub fn Ratio.from_decimal<D: Decimal>(number: D) -> Ratio {
+  require number.units > 0
+
+  Ratio(number.units, 10.pow(D.places))
+}
+
+pub spec fn Ratio.is_product(self, a: Ratio, b: Ratio) -> Bool {
+  @top.value() == a.top.value() * b.top.value()
+    and @bottom.value() == a.bottom.value() * b.bottom.value()
+}
+
+pub fn Ratio.times(self, other: Ratio) -> Ratio {
+  claim result.is_product(self, other)
+
+  Ratio { top: @top.mul(other.top), bottom: @bottom.mul(other.bottom) }
+}
+
+// If a <= b and c <= d, then ac <= bd, and they're equal only if both pairs are.
+pub proof fn products_keep_order(a: Ratio, b: Ratio, c: Ratio, d: Ratio, ac: Ratio, bd: Ratio) {
+  require at_most(a, b) and at_most(c, d) and ac.is_product(a, c) and bd.is_product(b, d)
+
+  claim at_most(ac, bd)
+  claim less(ac, bd) == (less(a, b) or less(c, d))
+
+  whole_products_keep_order(
+    a.top.value() * b.bottom.value(),
+    b.top.value() * a.bottom.value(),
+    c.top.value() * d.bottom.value(),
+    d.top.value() * c.bottom.value(),
+  )
+}
+
+proof fn whole_products_keep_order(a: Int, b: Int, c: Int, d: Int) {
+  require 0 < a <= b and 0 < c <= d
+
+  claim a * c <= b * d
+  claim (a * c < b * d) == (a < b or c < d)
+}
+
+pub fn Ratio.inverse(self) -> Ratio { Ratio { top: @bottom, bottom: @top } }
+
+pub fn Ratio.over(self, other: Ratio) -> Ratio { @times(other.inverse()) }
+
+pub fn Ratio.is_below(self, other: Ratio) -> Bool {
+  claim result == less(self, other)
+
+  @top.mul(other.bottom).compare(other.top.mul(@bottom)) < 0
+}
+
+pub fn Ratio.is_whole(self) -> Bool { @divided().remainder.is_zero() }
+
+// Returns the smallest whole number that's at least this.
+pub fn Ratio.ceiling(self) -> Nat {
+  claim (result.value() - 1) * @bottom.value() < @top.value() <= result.value() * @bottom.value()
+
+  division = @divided()
+  if division.remainder.is_zero() {
+    division.quotient
+  } else {
+    division.quotient.add(Nat.from_u64(1))
+  }
+}
+
+fn Ratio.divided(self) -> big.NatDivision {
+  @top.div_rem(@bottom) else panic("the bottom is above zero")
+}
+
+// Writes the number to this many decimal places. A half is rounded up.
+pub fn Ratio.to_fixed(self, places: Places) -> Text {
+  scaled = @top.to_integer().mul_int(10.pow(places))
+  rounded =
+    scaled.div_rounded(@bottom.to_integer(), :half_up) else panic("the bottom is above zero")
+  with_point(rounded.magnitude, places)
+}
+
+pub type Places = Int where 1 <= it <= 18
+
+// Writes 1250 with two places as 12.50.
+pub fn with_point(units: Nat, places: Places) -> Text {
+  digits = units.decimal().pad_start(places + 1, '0')
+  "{digits.first_bytes(digits.size - places)}.{digits.last_bytes(places)}"
+}
