@@ -1,0 +1,84 @@
+// What the buyer knows about an ingredient. It settles unclear units, and is the only way from one
+// dimension to another.
+import ./packs { Measure }
+import ./ranges { Range }
+import ./ratios { Ratio }
+import ./units { Dimension, Unit, WrittenUnit }
+
+pub table Form | ounce: Unit {
+  solid        | :wtoz
+  liquid       | :floz
+}
+
+pub type Percent = packs.Millionths where 0 < it <= 100
+
+pub data Details {
+  form: Form? = none,
+  bare_unit: Unit? = none,  // what a number with no unit means
+  density: Ratio? = none,   // grams in a milliliter
+  piece_grams: Range? = none,
+  yield_percent: Percent = 100,  // what's left after trimming
+}
+
+// An amount in its dimension's base unit.
+pub data Quantity { dimension: Dimension, amount: Range }
+
+pub table QuantityError | message: Str {
+  unclear_ounce         | "oz may be a weight or a volume, so the ingredient's form is needed"
+  unclear_bare          | "there's no unit, so the ingredient's bare_unit is needed"
+  no_density            | "weight and volume can't be compared without the ingredient's density"
+  no_piece_weight       | "pieces can't be converted without the ingredient's piece_weight"
+  part_of_a_piece       | "a count of pieces isn't a whole number"
+  drained_not_weight    | "the drained weight needs a unit of weight"
+  drained_above_net     | "the drained weight is more than the net weight"
+}
+
+pub fn Details.settle_unit(self, written: WrittenUnit) -> Unit {
+  claim if written is :clear(unit) { succeeds and result == unit }
+  claim fails
+    == ((written is :ounce and @form is none) or (written is :bare and @bare_unit is none))
+
+  match written {
+    :clear(unit) => unit
+    :ounce => @form?.ounce else fail QuantityError.unclear_ounce
+    :bare => @bare_unit else fail QuantityError.unclear_bare
+  }
+}
+
+pub fn Details.settle(self, measure: Measure) -> Quantity {
+  claim if succeeds { result.amount.varies() == (measure.low < measure.high) }
+
+  unit = @settle_unit(measure.unit)
+  written = Range.between(Ratio.from_decimal(measure.low), Ratio.from_decimal(measure.high))
+  amount = written.times(Range.exactly(Ratio.from_decimal(unit.base_units)))
+  if unit.dimension is :count and not (amount.low.is_whole() and amount.high.is_whole()) {
+    fail QuantityError.part_of_a_piece
+  }
+
+  Quantity { dimension: unit.dimension, amount }
+}
+
+// Returns the grams in an amount that has to be a weight, so its ounces can't be fluid ones. It's
+// none if the unit is missing or of another kind.
+pub fn grams_in(measure: Measure) -> Range? {
+  quantity = Details { form: :solid }.settle(measure) catch _ { return none }
+  if quantity.dimension is :weight { quantity.amount } else { none }
+}
+
+pub fn Details.convert(self, quantity: Quantity, wanted: Dimension) -> Range {
+  spec crosses_volume = (quantity.dimension is :volume) != (wanted is :volume)
+  spec crosses_count = (quantity.dimension is :count) != (wanted is :count)
+  claim fails == ((crosses_volume and @density is none) or (crosses_count and @piece_grams is none))
+  claim if succeeds and quantity.amount.varies() { result.varies() }
+
+  if quantity.dimension == wanted { return quantity.amount }
+  quantity.amount.times(@grams_per_base_unit(quantity.dimension)).over(@grams_per_base_unit(wanted))
+}
+
+fn Details.grams_per_base_unit(self, dimension: Dimension) -> Range {
+  match dimension {
+    :weight => Range.exactly(Ratio(1))
+    :volume => Range.exactly(@density else fail QuantityError.no_density)
+    :count => @piece_grams else fail QuantityError.no_piece_weight
+  }
+}
