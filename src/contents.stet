@@ -1,0 +1,69 @@
+// What a whole case holds, and how much of that a kitchen can use.
+import ./details { Details, Quantity, QuantityError, grams_in }
+import ./packs { Pack }
+import ./ranges { Range }
+import ./ratios { Ratio }
+import ./units { Dimension, WrittenUnit }
+
+pub data Contents { net: Quantity, drained_grams: Range? }
+
+pub fn Contents.of(pack: Pack, known: Details) -> Contents {
+  item = known.settle(pack.size)
+  items = Range.exactly(items_in_case(pack.counts))
+  net = Quantity { dimension: item.dimension, amount: item.amount.times(items) }
+
+  drained = pack.drained else return Contents { net, drained_grams: none }
+  grams = grams_in(drained) else fail QuantityError.drained_not_weight
+  if item.dimension is :weight
+      and (item.amount.low.is_below(grams.low) or item.amount.high.is_below(grams.high)) {
+    fail QuantityError.drained_above_net
+  }
+
+  Contents { net, drained_grams: grams.times(items) }
+}
+
+fn items_in_case(counts: [packs.Count]) -> Ratio {
+  var items = Ratio(1)
+  for count in counts { items = items.times(Ratio(count)) }
+  items
+}
+
+// Returns what's left of a case after draining and trimming, in the wanted dimension's base unit.
+pub fn usable(pack: Pack, known: Details, wanted: Dimension) -> Range {
+  // Draining loses brine but no pieces, so a count on the label stands if pieces are wanted.
+  spec goes_by_drained =
+    pack.drained is not none and not (wanted is :count and measures(pack.size.unit, known, :count))
+
+  // With no density, a volume only ever comes from a volume, and never becomes anything else.
+  claim if succeeds and known.density is none {
+    (wanted is :volume) == (measures(pack.size.unit, known, :volume) and not goes_by_drained)
+  }
+
+  // A range in the code is still a range in the answer.
+  claim if succeeds and not goes_by_drained and pack.size.low < pack.size.high { result.varies() }
+  claim if succeeds
+      and goes_by_drained
+      and pack.drained is some(drained)
+      and drained.low < drained.high {
+    result.varies()
+  }
+
+  contents = Contents.of(pack, known)
+  is_counted = wanted is :count and contents.net.dimension is :count
+  food = if contents.drained_grams is some(amount) and not is_counted {
+    Quantity { dimension: :weight, amount }
+  } else {
+    contents.net
+  }
+
+  share = Ratio.from_decimal(known.yield_percent).over(Ratio(100))
+  known.convert(food, wanted).times(Range.exactly(share))
+}
+
+spec fn measures(written: WrittenUnit, known: Details, dimension: Dimension) -> Bool {
+  match written {
+    :clear(unit) => unit.dimension == dimension
+    :ounce => (known.form, dimension) is (some(:solid), :weight) | (some(:liquid), :volume)
+    :bare => known.bare_unit is some(unit) and unit.dimension == dimension
+  }
+}
