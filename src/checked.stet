@@ -13,12 +13,14 @@ pub type CodeError =
   | old_formatter_fails
   | changed_by_rewriting(Text)
 
-pub fn CodeError.message(self) -> Text {
-  match self {
-    :syntax(problem) => problem.message
-    :old_parser_differs => "the old parser doesn't read it the same way"
-    :old_formatter_fails => "the old formatter can't write it"
-    :changed_by_rewriting(code) => "the old formatter's \"{code}\" doesn't read as the same pack"
+pub CodeError is Shown {
+  fn text(self) -> Text {
+    match self {
+      :syntax(problem) => problem.message
+      :old_parser_differs => "the old parser doesn't read it the same way"
+      :old_formatter_fails => "the old formatter can't write it"
+      :changed_by_rewriting(code) => "the old formatter's \"{code}\" doesn't read as the same pack"
+    }
   }
 }
 

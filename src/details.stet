@@ -33,6 +33,10 @@ pub table QuantityError | message: Str {
   drained_above_net     | "the drained weight is more than the net weight"
 }
 
+pub QuantityError is Shown {
+  fn text(self) -> Text { @message }
+}
+
 pub fn Details.settle_unit(self, written: WrittenUnit) -> Unit {
   claim if written is :clear(unit) { succeeds and result == unit }
   claim fails
@@ -58,10 +62,12 @@ pub fn Details.settle(self, measure: Measure) -> Quantity {
   Quantity { dimension: unit.dimension, amount }
 }
 
-// Returns the grams in an amount that has to be a weight, so its ounces can't be fluid ones. It's
-// none if the unit is missing or of another kind.
+// The details for an amount that has to be a weight, so that its ounces can't be fluid ones.
+pub const weighed = Details { form: :solid }
+
+// Returns none if the unit is missing, or isn't one of weight.
 pub fn grams_in(measure: Measure) -> Range? {
-  quantity = Details { form: :solid }.settle(measure) catch _ { return none }
+  quantity = weighed.settle(measure) catch _ { return none }
   if quantity.dimension is :weight { quantity.amount } else { none }
 }
 
