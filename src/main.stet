@@ -4,19 +4,41 @@ import cli
 import io
 import printf
 import ./details { Details }
+import ./ingredients { Ingredients }
 import ./reports { Report }
+import ./sheets { SheetError }
 
 // Works out what a case really holds, from pack size codes such as 4/6x400g.
 type Command =
-  | read(codes: Codes)  // show each code's nesting and totals
+  | read(codes: Codes, Lookup)  // show each code's nesting and totals
 
 type Codes = List<Text> where it.size > 0
 
+data Lookup {
+  ingredients: cli.File?,  // the sheet of ingredients
+  name: Text?,             // the ingredient whose details settle unclear units
+} where (ingredients is none) == (name is none), "--ingredients and --for go together"
+
 Command is cli.Cli
+Lookup is cli.Cli { name as "--for NAME" }
+
+data CannotStart { message: Text }
+
+fn load<T: Owned>(file: cli.File, parse: fn(Str) -> T fails SheetError) -> T {
+  text = io.read_text(file.path()) catch e { fail CannotStart { message: "{e.unquoted()}" } }
+  parse(text) catch e { fail CannotStart { message: "{file}: {e.message}" } }
+}
+
+fn look_up(lookup: Lookup) -> Details {
+  (some(file), some(name)) = (lookup.ingredients, lookup.name) else return Details {}
+  ingredient = load(file, Ingredients.parse).find(name)
+    else fail CannotStart { message: "{file} doesn't list {name}" }
+  ingredient.details
+}
 
 fn run(command: Command) -> Report {
   match command {
-    :read(codes) => reports.read(codes, Details {})
+    :read(codes, lookup) => reports.read(codes, look_up(lookup))
   }
 }
 
@@ -27,7 +49,10 @@ fn complain(message: Str) {
 
 fn main() -> u8 {
   command = cli.read<Command>("packs") catch e { return cli.report(e) }
-  report = run(command)
+  report = run(command) catch e {
+    complain(e.message)
+    return 2
+  }
 
   io.with_stdout(add => add(report.output)) catch e {
     complain("the output is incomplete: {e}")

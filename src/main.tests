@@ -1,7 +1,14 @@
 // These tests run the real main, and the real Python, on a simulated machine.
-import server/scenarios { CommandResult, run_command, start_command }
+import server/scenarios { CommandResult, run_command, start_command, write_file }
 
-fn with_tool(scene: fn()) { scenarios.run(main, autostart: false, scene) }
+const example_ingredients: [u8] = embed "../examples/ingredients.csv"
+
+fn with_tool(scene: fn()) {
+  scenarios.run(main, autostart: false, () => {
+    write_file("ingredients", example_ingredients)
+    scene()
+  })
+}
 
 test "read shows each code's nesting and totals" with scenarios {
   stdout = """
@@ -30,6 +37,18 @@ test "read reports a bad or unclear code, and goes on" with scenarios {
 
         """,
     }
+  })
+}
+
+test "read settles units by the ingredient that's named" with scenarios {
+  with_tool(() => {
+    expect run_command("read 12/32oz --ingredients ingredients --for Cream")
+      == CommandResult { stdout: "12x32oz\n  nesting  12 items\n  net      384 floz\n" }
+    expect run_command("read 12/32oz --ingredients ingredients --for tofu")
+      == CommandResult { exit_code: 2, stderr: "packs: ingredients doesn't list tofu\n" }
+    expect run_command("read 12/32oz --ingredients lost --for cream")
+      == CommandResult { exit_code: 2, stderr: "packs: lost: no such file or folder\n" }
+    expect run_command("read 12/32oz --for cream").exit_code == 2
   })
 }
 

@@ -1,0 +1,75 @@
+// The buyer's sheet of ingredients. Every answer rests on it, so any fault in it stops the command.
+import unicode
+import ./details { Details, Form, Percent }
+import ./packs { Measure, Millionths, Number }
+import ./ranges { Range }
+import ./ratios { Ratio }
+import ./sheets { Row, Sheet, SheetError }
+import ./units { Unit, WrittenUnit }
+
+// Its offers are compared in `unit`.
+pub data Ingredient { name: Text, unit: Unit, details: Details }
+
+pub type Ingredients { by_key: Map<Text, Ingredient> }
+
+const columns: List<Text> = [
+  "ingredient", "unit", "form", "bare_unit", "density", "piece_weight", "yield_percent", "notes",
+]
+
+pub fn Ingredients.parse(text: Str) -> Ingredients {
+  sheet = Sheet.parse(text, required: ["ingredient", "unit"])
+
+  // Ignoring a misspelled yield_percent would make every order too small.
+  if sheet.columns.first_where(column => not column.is_empty() and not columns.has(column))
+      is some(column) {
+    fail SheetError { message: "the column \"{column}\" isn't one of {columns.join(", ")}" }
+  }
+
+  var by_key = Map<Text, Ingredient>()
+  for row in sheet.rows {
+    ingredient = read_ingredient(row) catch e {
+      fail SheetError { message: "line {row.line}: {e}" }
+    }
+
+    key = unicode.name_key(ingredient.name)
+    if by_key.has(key) {
+      fail SheetError { message: "line {row.line}: {ingredient.name} is listed twice" }
+    }
+
+    by_key[key] = ingredient
+  }
+
+  Ingredients { by_key }
+}
+
+pub fn Ingredients.find(self, name: Str) -> Ingredient? { @by_key.get(unicode.name_key(name)) }
+
+fn read_ingredient(row: Row) -> Ingredient {
+  a_unit = "a clear unit, such as kg, l, wtoz, floz or ct"
+  Ingredient {
+    name: row.text("ingredient"),
+    unit: row.value("unit", a_unit, read_unit),
+    details: Details {
+      form: row.optional("form", "solid or liquid", cell => Form.from_name(cell.lower_ascii())),
+      bare_unit: row.optional("bare_unit", a_unit, read_unit),
+      density: row.optional("density", "a number of grams per ml above 0", read_density),
+      piece_grams: row.optional("piece_weight", "a weight, such as 60g or 50-60g", read_grams),
+      yield_percent: row.optional("yield_percent", "a number above 0 and up to 100", read_percent)
+        else 100,
+    },
+  }
+}
+
+fn read_unit(cell: Str) -> Unit? {
+  if WrittenUnit.read(cell) is some(:clear(unit)) { unit } else { none }
+}
+
+fn read_density(cell: Str) -> Ratio? {
+  Ratio.from_decimal(try Number.of(try Millionths.read(cell)))
+}
+
+fn read_grams(cell: Str) -> Range? {
+  details.grams_in(Measure.parse(cell)) catch _ { none }
+}
+
+fn read_percent(cell: Str) -> Percent? { Percent.of(try Millionths.read(cell.trim_suffix("%"))) }

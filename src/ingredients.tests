@@ -1,0 +1,36 @@
+fn fault_in(text: Str) -> Text {
+  _ = Ingredients.parse(text) catch e { return e.message }
+  "no fault"
+}
+
+test "a spreadsheet's export is read, and names match in any case" {
+  all = Ingredients.parse(
+    "\u{feff}Unit, Ingredient ,Yield_Percent,\r\n KG , Crème ,85%,\r\n,,,\r\n"
+  )
+  cream = all.find("CRÈME") else panic("it's listed")
+  expect cream.name == "Crème" and cream.unit == :kg and cream.details.yield_percent == 85
+  expect cream.details.density is none and all.find("creme") is none
+}
+
+test "a wrong detail is refused, and never taken for a missing one" {
+  (column, cell) = each(
+    ("form", "gas"),
+    ("bare_unit", "oz"),
+    ("density", "0"),
+    ("density", "-1"),
+    ("piece_weight", "60"),
+    ("piece_weight", "60ml"),
+    ("yield_percent", "0"),
+    ("yield_percent", "100.1"),
+  )
+  expect fault_in("ingredient,unit,{column}\negg,ct,{cell}")
+    .starts_with("line 2: {column}: \"{cell}\" isn't")
+}
+
+expect fault_in("") == "there's no ingredient column"
+expect fault_in("ingredient,unit\negg,") == "line 2: unit: can't be empty"
+expect fault_in("ingredient,unit\negg,ct\nEgg,kg") == "line 3: Egg is listed twice"
+expect fault_in("ingredient,unit,yield\negg,ct,80").starts_with("the column \"yield\" isn't one of")
+
+expect fault_in("ingredient,unit\negg,ct,80")
+  == "a row has a different number of cells than the header, on line 2"

@@ -1,0 +1,58 @@
+// Reads CSV files that people keep in a spreadsheet.
+import csv
+import unicode
+
+// A fault that makes the whole sheet unusable.
+pub data SheetError { message: Text }
+
+// A fault in one row.
+pub data CellError { column: Text, reason: Text }
+
+pub CellError is Shown {
+  fn text(self) -> Text { "{@column}: {@reason}" }
+}
+
+pub type Row { pub readonly line: Size, cells: Map<Text, Text> }
+
+pub data Sheet { columns: List<Text>, rows: List<Row> }
+
+// Headings are put in lower case, cells are trimmed, and rows of empty cells are skipped.
+pub fn Sheet.parse(text: Str, required: [Str]) -> Sheet {
+  sheet = parse_csv(text) catch e { fail SheetError { message: "{e}" } }
+  for column in required {
+    if not sheet.columns.has(column) { fail SheetError { message: "there's no {column} column" } }
+  }
+
+  sheet
+}
+
+fn parse_csv(text: Str) -> Sheet {
+  var reader = csv.named_reader(text, ','), rows = List<Row>()
+  reader.rename_columns(name => name.trim().lower_ascii())
+  while reader.next() {
+    var cells = Map<Text, Text>()
+    for index, column in reader.names {
+      cell = unicode.trim(reader.row[index])
+      if not cell.is_empty() { cells[column] = cell }
+    }
+
+    if not cells.is_empty() { rows.push(Row { line: reader.line, cells }) }
+  }
+
+  Sheet { columns: reader.names, rows }
+}
+
+pub fn Row.text(self, column: Str) -> Text {
+  @cells.get(column) else fail CellError { column, reason: "can't be empty" }
+}
+
+// `expected` describes what `parse` accepts, for the message.
+pub fn Row.value<T: Owned>(self, column: Str, expected: Str, parse: fn(Str) -> T?) -> T {
+  cell = @text(column)
+  parse(cell) else fail CellError { column, reason: "\"{cell}\" isn't {expected}" }
+}
+
+// Returns none for an empty cell or a missing column, but still fails for a cell that's wrong.
+pub fn Row.optional<T: Owned>(self, column: Str, expected: Str, parse: fn(Str) -> T?) -> T? {
+  if @cells.has(column) { @value(column, expected, parse) } else { none }
+}
