@@ -44,6 +44,13 @@ pub fn Ingredients.parse(text: Str) -> Ingredients {
 
 pub fn Ingredients.find(self, name: Str) -> Ingredient? { @by_key.get(unicode.name_key(name)) }
 
+// Returns the ingredient that a row of another sheet is about.
+pub fn Ingredients.named_in(self, row: Row) -> Ingredient {
+  row.value("ingredient", "in the sheet of ingredients", name => @find(name))
+}
+
+pub fn Ingredients.all(self) -> List<Ingredient> { @by_key.values() }
+
 fn read_ingredient(row: Row) -> Ingredient {
   a_unit = "a clear unit, such as kg, l, wtoz, floz or ct"
   Ingredient {

@@ -3,14 +3,17 @@
 import cli
 import io
 import printf
+import ./catalog { Catalog }
 import ./details { Details }
 import ./ingredients { Ingredients }
+import ./offers { RankBy }
 import ./reports { Report }
 import ./sheets { SheetError }
 
 // Works out what a case really holds, from pack size codes such as 4/6x400g.
 type Command =
-  | read(codes: Codes, Lookup)  // show each code's nesting and totals
+  | read(codes: Codes, Lookup)                              // show each code's nesting and totals
+  | rank(ingredients: cli.File, offers: cli.File, Ranking)  // rank each ingredient's offers
 
 type Codes = List<Text> where it.size > 0
 
@@ -19,7 +22,12 @@ data Lookup {
   name: Text?,             // the ingredient whose details settle unclear units
 } where (ingredients is none) == (name is none), "--ingredients and --for go together"
 
+data Ranking {
+  by: RankBy = :price,  // what puts an offer first
+}
+
 Command is cli.Cli
+Ranking is cli.Cli { by as "--by" }
 Lookup is cli.Cli { name as "--for NAME" }
 
 data CannotStart { message: Text }
@@ -39,6 +47,11 @@ fn look_up(lookup: Lookup) -> Details {
 fn run(command: Command) -> Report {
   match command {
     :read(codes, lookup) => reports.read(codes, look_up(lookup))
+    :rank(ingredients_file, offers_file, ranking) => {
+      known = load(ingredients_file, Ingredients.parse)
+      offered = load(offers_file, text => Catalog.parse(text, known))
+      reports.rank(known, offered, ranking.by)
+    }
   }
 }
 

@@ -1,14 +1,25 @@
 // What each command prints.
+import unicode
+import ./catalog { Catalog }
 import ./checked { CheckedPack }
 import ./contents { Contents }
 import ./details { Details }
+import ./ingredients { Ingredients }
+import ./offers { Quote, RankBy }
 import ./packs
 import ./ranges { Range }
 import ./ratios { Ratio }
+import ./sheets { Problem }
 import ./units { Unit }
 
 // `problems` has a line for each code or row that had to be left out of the output.
 pub data Report { output: Text = "", problems: List<Text> = [] }
+
+fn problem_lines(sheet: Str, problems: [Problem]) -> List<Text> {
+  problems
+    .sorted_by(problem => problem.line)
+    .map(problem => "{sheet}, line {problem.line}: {problem.reason}")
+}
 
 pub fn read(codes: [Text], known: Details) -> Report {
   var report = Report {}
@@ -39,6 +50,38 @@ fn nesting(counts: [packs.Count]) -> Text {
   items = counts.last() else return "1 item"
   outer = counts[..counts.size - 1].map(count => "{count.with_noun("pack", "packs")} of ")
   outer.join("") + items.with_noun("item", "items")
+}
+
+pub fn rank(known: Ingredients, offered: Catalog, by: RankBy) -> Report {
+  var rows: List<List<Text>> = [
+    ["ingredient", "rank", "supplier", "pack", "price", "usable", "usable price"],
+  ]
+  var left_out = copy offered.unread
+  for ingredient in known.all() {
+    var quotes = offered.quotes(ingredient, ingredient.unit.dimension, edit left_out)
+    offers.rank(edit quotes, by)
+    for index, quote in quotes {
+      rows.push([
+        ingredient.name,
+        "{index + 1}",
+        quote.offer.supplier,
+        quote.offer.code.house_code,
+        quote.offer.price.text(),
+        in_unit(quote.usable, ingredient.unit),
+        price_per(quote, ingredient.unit),
+      ])
+    }
+  }
+
+  Report {
+    output: unicode.format_table(rows, [:left, :right, :left, :left, :right]),
+    problems: problem_lines("offers", left_out),
+  }
+}
+
+fn price_per(quote: Quote, unit: Unit) -> Text {
+  unit_size = Ratio.from_decimal(unit.base_units)
+  "{quote.unit_price().written(end => end.times(unit_size).to_fixed(4))}/{unit.name}"
 }
 
 // Writes an amount that's in base units, as in "9-11 kg".

@@ -12,6 +12,9 @@ pub CellError is Shown {
   fn text(self) -> Text { "{@column}: {@reason}" }
 }
 
+// Why a row was left out.
+pub data Problem { line: Size, reason: Text }
+
 pub type Row { pub readonly line: Size, cells: Map<Text, Text> }
 
 pub data Sheet { columns: List<Text>, rows: List<Row> }

@@ -1,0 +1,105 @@
+// Suppliers' offers, and their ranking.
+import ./checked { CheckedPack }
+import ./ranges { Range }
+import ./ratios { Ratio }
+import ./sheets { CellError, Row }
+
+pub type Money = Decimal(2)
+pub type Price = Money where it > 0
+
+// `line` is its place in the sheet, and `price` is for one case.
+pub data Offer { line: Size, supplier: Text, code: CheckedPack, price: Price }
+
+pub fn Offer.from_row(row: Row) -> Offer {
+  cell = row.text("pack")
+  code = CheckedPack.read(cell) catch e {
+    fail CellError { column: "pack", reason: "\"{cell}\": {e}" }
+  }
+
+  price =
+    row.value("price", "a price above 0, such as 12.50", text => Price.of(try Money.read(text)))
+  Offer { line: row.line, supplier: row.text("supplier"), code, price }
+}
+
+// An offer with the usable amount in one case, in the dimension that it's being compared in.
+pub data Quote { offer: Offer, usable: Range }
+
+// The price of one usable base unit. Its high end is for a case that comes in light.
+pub fn Quote.unit_price(self) -> Range {
+  Range.exactly(Ratio(@offer.price.units, 100)).over(@usable)
+}
+
+pub type RankBy =
+  | price     // the lowest price for a usable unit
+  | quantity  // the most that's usable in a case
+
+// Puts the best first, judging each case at its low end. Ties keep their order.
+pub fn rank(edit quotes: List<Quote>, by: RankBy) {
+  claim is_permutation(quotes, old quotes)
+
+  // No offer is below a worse one. A comparison returns unless memory runs out.
+  claim if every a in old quotes {
+    every b in old quotes { a.beats(b, by) returns _ }
+  } {
+    every later in 0..quotes.size {
+      every earlier in 0..later { not is_better_buy(quotes[later], quotes[earlier], by) }
+    }
+  }
+
+  prove every a in quotes {
+    every b in quotes {
+      every c in quotes {
+        not is_better_buy(a, c, by) or is_better_buy(a, b, by) or is_better_buy(b, c, by)
+      }
+    }
+  } by {
+    buys_are_ordered(a, b, c, by)
+  }
+
+  quotes.sort_with((a, b) => a.beats(b, by))
+}
+
+fn Quote.beats(self, other: Quote, by: RankBy) -> Bool {
+  claim result == is_better_buy(self, other, by)
+
+  other.merit(by).is_below(@merit(by))
+}
+
+fn Quote.merit(self, by: RankBy) -> Ratio {
+  match by {
+    :price => @usable.low.over(Ratio(@offer.price.units))
+    :quantity => @usable.low
+  }
+}
+
+// True if `a` is sure to give more food than `b` is, for the same money or in one case.
+spec fn is_better_buy(a: Quote, b: Quote, by: RankBy) -> Bool {
+  opaque
+  food_in_a = a.usable.low.top.value() * b.usable.low.bottom.value()
+  food_in_b = b.usable.low.top.value() * a.usable.low.bottom.value()
+  match by {
+    :price => food_in_a * b.offer.price.units > food_in_b * a.offer.price.units
+    :quantity => food_in_a > food_in_b
+  }
+}
+
+// Sorting needs this: if `a` beats `c`, then any `b` loses to `a` or beats `c`.
+proof fn buys_are_ordered(a: Quote, b: Quote, c: Quote, by: RankBy) {
+  claim not is_better_buy(a, c, by) or is_better_buy(a, b, by) or is_better_buy(b, c, by)
+
+  fractions_are_ordered(
+    (a.usable.low.top.value(), merit_bottom(a, by)),
+    (b.usable.low.top.value(), merit_bottom(b, by)),
+    (c.usable.low.top.value(), merit_bottom(c, by)),
+  )
+}
+
+spec fn merit_bottom(quote: Quote, by: RankBy) -> Int {
+  quote.usable.low.bottom.value() * if by is :price { quote.offer.price.units } else { 1 }
+}
+
+proof fn fractions_are_ordered(a: (Int, Int), b: (Int, Int), c: (Int, Int)) {
+  require a.1 > 0 and b.1 > 0 and c.1 > 0
+
+  claim a.0 * c.1 <= c.0 * a.1 or a.0 * b.1 > b.0 * a.1 or b.0 * c.1 > c.0 * b.1
+}
