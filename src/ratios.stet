@@ -19,6 +19,12 @@ pub fn Ratio.new(top: Int, bottom: Int = 1) -> Ratio {
   Ratio { top: Nat.from_u64(u64(top)), bottom: Nat.from_u64(u64(bottom)) }
 }
 
+pub fn Ratio.from_nat(whole: Nat) -> Ratio {
+  require not whole.is_zero()
+
+  Ratio { top: whole, bottom: Nat.from_u64(1) }
+}
+
 pub fn Ratio.from_decimal<D: Decimal>(number: D) -> Ratio {
   require number.units > 0
 

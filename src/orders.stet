@@ -1,0 +1,71 @@
+// Works out the whole cases to order.
+import big { Nat }
+import ./offers { Quote }
+import ./ranges { Range }
+import ./ratios { Ratio }
+
+pub data Order { quote: Quote, cases: Nat, cents: Nat }
+
+// True if this many cases, each holding `per_case`, hold at least `need`.
+spec fn covers(cases: Int, per_case: Ratio, need: Ratio) -> Bool {
+  cases * (per_case.top.value() * need.bottom.value()) >= need.top.value() * per_case.bottom.value()
+}
+
+pub fn Order.of(quote: Quote, need: Ratio) -> Order {
+  claim identical(result.quote, quote)
+  claim covers(result.cases.value(), quote.usable.low, need)
+  claim every fewer: Int {
+    if fewer < result.cases.value() { not covers(fewer, quote.usable.low, need) }
+  }
+
+  claim result.cents.value() == result.cases.value() * quote.offer.price.units
+  claim costs_at_least(quote, need, result.cents.value())
+
+  cases = need.over(quote.usable.low).ceiling()
+  Order { quote, cases, cents: cases.mul(Nat.from_u64(u64(quote.offer.price.units))) }
+}
+
+// The kitchen doesn't run short, whatever the cases turn out to hold on average.
+pub proof fn no_delivery_falls_short(cases: Int, usable: Range, actual: Ratio, need: Ratio) {
+  require covers(cases, usable.low, need) and usable.holds(actual)
+
+  claim covers(cases, actual, need)
+}
+
+// Returns the cheapest way to cover the need from one offer. In a tie, the earlier quote wins.
+pub fn cheapest(quotes: [Quote], need: Ratio) -> Order? {
+  claim (result is none) == quotes.is_empty()
+  claim if result is some(order) {
+    quotes.has(order.quote)
+      and covers(order.cases.value(), order.quote.usable.low, need)
+      and not covers(order.cases.value() - 1, order.quote.usable.low, need)
+      and order.cents.value() == order.cases.value() * order.quote.offer.price.units
+  }
+
+  claim if result is some(order) {
+    every quote in quotes { costs_at_least(quote, need, order.cents.value()) }
+  }
+
+  var best: Order? = none
+  for index, quote in quotes {
+    invariant (best is none) == (index == 0)
+    invariant if best is some(leader) {
+      every seen in quotes[..index] { costs_at_least(seen, need, leader.cents.value()) }
+    }
+
+    order = Order.of(quote, need)
+    if best is some(so_far) and so_far.cents.compare(order.cents) <= 0 { continue }
+    best = order
+  }
+
+  best
+}
+
+spec fn costs_at_least(quote: Quote, need: Ratio, cents: Int) -> Bool {
+  every cases: Int {
+    if covers(cases, quote.usable.low, need) { cases * quote.offer.price.units >= cents }
+  }
+}
+
+// The usable amount in all of the cases.
+pub fn Order.usable(self) -> Range { @quote.usable.times(Range.exactly(Ratio.from_nat(@cases))) }
