@@ -6,14 +6,16 @@ import printf
 import ./catalog { Catalog }
 import ./details { Details }
 import ./ingredients { Ingredients }
+import ./needs { Needs }
 import ./offers { RankBy }
 import ./reports { Report }
 import ./sheets { SheetError }
 
 // Works out what a case really holds, from pack size codes such as 4/6x400g.
 type Command =
-  | read(codes: Codes, Lookup)                              // show each code's nesting and totals
+  | read(codes: Codes, Lookup)  // show each code's nesting and totals
   | rank(ingredients: cli.File, offers: cli.File, Ranking)  // rank each ingredient's offers
+  | order(ingredients: cli.File, offers: cli.File, needs: cli.File)  // work out whole cases
 
 type Codes = List<Text> where it.size > 0
 
@@ -51,6 +53,11 @@ fn run(command: Command) -> Report {
       known = load(ingredients_file, Ingredients.parse)
       offered = load(offers_file, text => Catalog.parse(text, known))
       reports.rank(known, offered, ranking.by)
+    }
+    :order(ingredients_file, offers_file, needs_file) => {
+      known = load(ingredients_file, Ingredients.parse)
+      offered = load(offers_file, text => Catalog.parse(text, known))
+      reports.order(load(needs_file, text => Needs.parse(text, known)), offered)
     }
   }
 }

@@ -3,11 +3,13 @@ import server/scenarios { CommandResult, run_command, start_command, write_file 
 
 const example_ingredients: [u8] = embed "../examples/ingredients.csv"
 const example_offers: [u8] = embed "../examples/offers.csv"
+const example_needs: [u8] = embed "../examples/needs.csv"
 
 fn with_tool(scene: fn()) {
   scenarios.run(main, autostart: false, () => {
     write_file("ingredients", example_ingredients)
     write_file("offers", example_offers)
+    write_file("needs", example_needs)
     scene()
   })
 }
@@ -96,6 +98,42 @@ test "rank reports each offer that it leaves out" with scenarios {
     ran = run_command("rank ingredients offers")
     expect ran.exit_code == 1 and ran.stderr == stderr
     expect ran.stdout.lines()[1..] == ["cream          1  E         1l     5.00  1 l     5.0000/l"]
+  })
+}
+
+test "order covers each need at the lowest cost" with scenarios {
+  stdout = """
+    ingredient  need      supplier  pack                cases  usable          cost
+    chickpeas   10 kg     Harbor    4/6x400g (dr 240g)      2  11.52 kg       43.20
+    olive oil   30 l      Valley    1x35lb                  2  34.892 l      244.00
+    brisket     18-21 kg  Harbor    2x4.5-5.5kg             3  21.6-26.4 kg  297.00
+    lemons      20 dz     Valley    10kg                    3  20-25 dz       81.60
+    total                                                                    665.80
+
+    """
+  with_tool(() => {
+    expect run_command("order ingredients offers needs") == CommandResult { stdout }
+  })
+}
+
+test "order reports each need that it can't cover" with scenarios {
+  stderr = """
+    packs: offers, line 6: pack: "12x32oz": weight and volume can't be compared without the ingredient's density
+    packs: needs, line 2: no offer of cream can be used
+    packs: needs, line 3: need: "25": there's no unit
+    packs: needs, line 4: need: "0kg": a count or an amount is zero
+    packs: needs, line 5: ingredient: "tofu" isn't in the sheet of ingredients
+    packs: needs, line 7: no offer of cream can be used
+
+    """
+  with_tool(() => {
+    write_file(
+      "needs",
+      "ingredient,need\ncream,5kg\nchickpeas,25\nbrisket,0kg\ntofu,1kg\ncream,3gal\ncream,1lb",
+    )
+    ran = run_command("order ingredients offers needs")
+    expect ran.exit_code == 1 and ran.stderr == stderr and ran.stdout.lines().size == 3
+    expect ran.stdout.lines()[1] == "cream       3 gal  Harbor    12x32oz      1  3 gal   54.00"
   })
 }
 

@@ -1,11 +1,14 @@
 // What each command prints.
+import big { Nat }
 import unicode
 import ./catalog { Catalog }
 import ./checked { CheckedPack }
 import ./contents { Contents }
 import ./details { Details }
 import ./ingredients { Ingredients }
+import ./needs { Needs }
 import ./offers { Quote, RankBy }
+import ./orders
 import ./packs
 import ./ranges { Range }
 import ./ratios { Ratio }
@@ -15,10 +18,10 @@ import ./units { Unit }
 // `problems` has a line for each code or row that had to be left out of the output.
 pub data Report { output: Text = "", problems: List<Text> = [] }
 
-fn problem_lines(sheet: Str, problems: [Problem]) -> List<Text> {
-  problems
-    .sorted_by(problem => problem.line)
-    .map(problem => "{sheet}, line {problem.line}: {problem.reason}")
+fn problem_lines(sheet: Str, take problems: List<Problem>) -> List<Text> {
+  problems.sort_by(problem => (problem.line, problem.reason[..]))
+  problems.dedup()  // Two needs for one ingredient meet the same bad offers.
+  problems.map(problem => "{sheet}, line {problem.line}: {problem.reason}")
 }
 
 pub fn read(codes: [Text], known: Details) -> Report {
@@ -82,6 +85,43 @@ pub fn rank(known: Ingredients, offered: Catalog, by: RankBy) -> Report {
 fn price_per(quote: Quote, unit: Unit) -> Text {
   unit_size = Ratio.from_decimal(unit.base_units)
   "{quote.unit_price().written(end => end.times(unit_size).to_fixed(4))}/{unit.name}"
+}
+
+pub fn order(needs: Needs, offered: Catalog) -> Report {
+  var rows: List<List<Text>> = [
+    ["ingredient", "need", "supplier", "pack", "cases", "usable", "cost"],
+  ]
+  var left_out = copy offered.unread, unmet = copy needs.unread, total_cents = Nat.zero()
+  for need in needs.listed {
+    // Offers are measured in the need's own dimension. Going by way of the ingredient's could widen
+    // a range twice, or ask for a density that isn't needed.
+    quotes = offered.quotes(need.ingredient, need.quantity.dimension, edit left_out)
+    best = orders.cheapest(quotes, need.quantity.amount.high) else {
+      unmet.push(Problem {
+        line: need.line,
+        reason: "no offer of {need.ingredient.name} can be used",
+      })
+
+      continue
+    }
+
+    total_cents = total_cents.add(best.cents)
+    rows.push([
+      need.ingredient.name,
+      in_unit(need.quantity.amount, need.unit),
+      best.quote.offer.supplier,
+      best.quote.offer.code.house_code,
+      best.cases.decimal(),
+      in_unit(best.usable(), need.unit),
+      ratios.with_point(best.cents, 2),
+    ])
+  }
+
+  rows.push(["total", "", "", "", "", "", ratios.with_point(total_cents, 2)])
+  Report {
+    output: unicode.format_table(rows, [:left, :left, :left, :left, :right, :left, :right]),
+    problems: problem_lines("offers", left_out) + problem_lines("needs", unmet),
+  }
 }
 
 // Writes an amount that's in base units, as in "9-11 kg".
