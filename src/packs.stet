@@ -59,11 +59,11 @@ pub fn Measure.parse(text: Str) -> Measure {
 
 data Level { count: Count, has_slash: Bool }
 
+const kitchen_fractions: List<(Count, Number)> = [(1, 2), (1, 3), (2, 3), (1, 4), (3, 4), (1, 8)]
+
 // Whoever writes 1/2gal may mean half a gallon, and not one jug of two gallons.
 fn may_be_fraction(level: Level, size: Measure) -> Bool {
-  is_half = level.count == 1 and size.low == 2
-  is_quarters = level.count is 1 | 3 and size.low == 4
-  level.has_slash and (is_half or is_quarters)
+  level.has_slash and kitchen_fractions.has((level.count, size.low))
 }
 
 // Consumes a count and its separator, or nothing if what comes next has no separator.

@@ -21,6 +21,7 @@ test "unclear units are left unclear" {
 
 test "what may be a fraction is refused" {
   expect parse(each("1/2gal", "6/1/2gal", "40x1/4lb", "3/4 lb", "1/2-3lb")) fails :may_be_fraction
+  expect parse(each("30x1/3lb", "2/3lb", "1/8gal")) fails :may_be_fraction
   expect parse(each("1x2gal", "1/5lb", "1/25lb")).counts == [1]
 }
 
