@@ -34,6 +34,10 @@ pub fn usable(pack: Pack, known: Details, wanted: Dimension) -> Range {
   spec goes_by_drained =
     pack.drained is not none and not (wanted is :count and measures(pack.size.unit, known, :count))
 
+  // An unclear unit is never guessed.
+  claim if pack.size.unit is :ounce and known.form is none { fails }
+  claim if pack.size.unit is :bare and known.bare_unit is none { fails }
+
   // With no density, a volume only ever comes from a volume, and never becomes anything else.
   claim if succeeds and known.density is none {
     (wanted is :volume) == (measures(pack.size.unit, known, :volume) and not goes_by_drained)

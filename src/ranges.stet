@@ -43,6 +43,7 @@ pub proof fn no_product_is_left_out(a: Range, b: Range, ab: Range, x: Ratio, y: 
 }
 
 pub fn Range.over(self, other: Range) -> Range {
+  claim result.is_product(self, other.inverse())
   claim result.varies() == (@varies() or other.varies())
 
   @times(other.inverse())
