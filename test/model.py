@@ -1,8 +1,8 @@
 #!/usr/bin/env python3
-"""Compares the built program with a plain model, on a large random price list.
+"""Compares every cell that rank and order print with a plain model, on a large random price list.
 
 The model never parses a code. It makes up each pack's numbers, and writes the code from them.
-An argument sets the number of ingredients, which have ten offers each.
+An argument sets the number of ingredients, which have ten offers each on average.
 """
 
 import csv
@@ -17,12 +17,30 @@ from fractions import Fraction
 
 POUND, GALLON = Fraction("453.59237"), 231 * Fraction("2.54") ** 3
 WEIGHTS = {"g": 1, "kg": 1000, "lb": POUND, "wtoz": POUND / 16}
-VOLUMES = {"ml": 1, "cl": 10, "l": 1000, "gal": GALLON, "qt": GALLON / 4, "floz": GALLON / 128}
+US_VOLUMES = {"gal": GALLON, "qt": GALLON / 4, "pt": GALLON / 8, "floz": GALLON / 128}
+VOLUMES = {"ml": 1, "cl": 10, "l": 1000, **US_VOLUMES}
 SIZES = {**WEIGHTS, **VOLUMES, "ct": 1, "dz": 12}
+WRITTEN_UNITS = [*SIZES, "oz", ""]
+SPELLINGS = {
+    "g": ["gm", "gram", "grams"],
+    "kg": ["kgs", "kilo", "kilos"],
+    "lb": ["lbs", "#"],
+    "wtoz": ["oz. wt."],
+    "l": ["lt", "ltr"],
+    "floz": ["fl. oz."],
+    "ct": ["ea", "each", "pc", "pcs"],
+    "dz": ["doz", "dozen"],
+}
+FRACTIONS = {(1, 2), (1, 3), (2, 3), (1, 4), (3, 4), (1, 8)}
 
 Ingredient = namedtuple("Ingredient", "ingredient unit form bare_unit density piece_weight yield_percent")
-Offer = namedtuple("Offer", "line counts size unit drained cents")
+Measure = namedtuple("Measure", "amount unit")
+Offer = namedtuple("Offer", "line counts separators size drained cents")
 rng = random.Random(1)
+
+
+class Refused(Exception):
+    """A row can't be used. This holds some words that the program's message has to have."""
 
 
 def kind(unit):
@@ -33,24 +51,46 @@ def ends(amount):
     return [Fraction(end) for end in amount.rstrip("g").split("-") if end]
 
 
-def outcomes(item, offer, wanted):
-    """Lists a case's usable amount for every mix of extremes. It's empty if that can't be known."""
+def settle(item, measure):
+    """Returns a measure's kind, and its ends in grams, milliliters or pieces."""
     ounce = {"solid": "wtoz", "liquid": "floz"}.get(item.form)
-    unit = {"oz": ounce, "": item.bare_unit}.get(offer.unit, offer.unit)
+    unit = {"oz": ounce, "": item.bare_unit}.get(measure.unit, measure.unit)
     if not unit:
-        return []
-    given, amounts = kind(unit), [end * SIZES[unit] for end in ends(offer.size)]
-    if given == "count" and any(amount % 1 for amount in amounts):
-        return []
-    if drained := ends(offer.drained):
+        raise Refused("form is needed" if measure.unit else "bare_unit is needed")
+    amounts = [end * SIZES[unit] for end in ends(measure.amount)]
+    if kind(unit) == "count" and any(amount % 1 for amount in amounts):
+        raise Refused("pieces isn't a whole number")
+    return kind(unit), amounts
+
+
+def grams_in_one(item, measured):
+    grams = {"weight": [1], "volume": ends(item.density), "count": ends(item.piece_weight)}[measured]
+    if not grams:
+        raise Refused("density" if measured == "volume" else "piece_weight")
+    return grams
+
+
+def outcomes(item, offer, wanted):
+    """Lists a case's usable amount for every mix of extremes."""
+    given, amounts = settle(item, offer.size)
+    if offer.drained:
+        unit = "wtoz" if offer.drained.unit == "oz" else offer.drained.unit
+        if unit not in WEIGHTS:
+            raise Refused("needs a unit of weight")
+        drained = [end * WEIGHTS[unit] for end in ends(offer.drained.amount)]
         if given == "weight" and (drained[0] > amounts[0] or drained[-1] > amounts[-1]):
-            return []
+            raise Refused("more than the net weight")
         if not given == kind(wanted) == "count":
             given, amounts = "weight", drained
     if given != kind(wanted):
-        grams = {"weight": [1], "volume": ends(item.density), "count": ends(item.piece_weight)}
-        amounts = [a * b / c for a in amounts for b in grams[given] for c in grams[kind(wanted)]]
-    return [a * math.prod(offer.counts) * item.yield_percent / 100 / SIZES[wanted] for a in amounts]
+        into, out_of = grams_in_one(item, given), grams_in_one(item, kind(wanted))
+        amounts = [a * b / c for a in amounts for b in into for c in out_of]
+    share = Fraction(item.yield_percent or 100) / 100
+    return [a * math.prod(offer.counts) * share / SIZES[wanted] for a in amounts]
+
+
+def may_be_fraction(offer):
+    return offer.separators[-1:] == ["/"] and (offer.counts[-1], ends(offer.size.amount)[0]) in FRACTIONS
 
 
 def random_ingredient(number):
@@ -58,95 +98,163 @@ def random_ingredient(number):
         f"food{number}",
         unit=rng.choice(list(SIZES)),
         form=rng.choice(["", "solid", "liquid"]),
-        bare_unit=rng.choice(["", "g", "ml", "ct"]),
+        bare_unit=rng.choice(["", "g", "ml", "ct", "lb"]),
         density=rng.choice(["", "0.91", "1.42"]),
         piece_weight=rng.choice(["", "50g", "100-125g"]),
-        yield_percent=rng.choice([100, 80, 33]),
+        yield_percent=rng.choice(["", "100", "80", "33", "62.5"]),
     )
 
 
 def random_offer(line):
+    depth = rng.randrange(4)
+    drained_unit = rng.choice([*WEIGHTS, "g", "oz", rng.choice(WRITTEN_UNITS)])
+    drained = Measure(rng.choice(["240", "70-90", "2", "0.05-4.5"]), drained_unit)
+    amount = rng.choice(["0.1", "2", "3", "4", "8", "400", "2-3", "4.5-5.5", "80-100"])
     return Offer(
         line,
-        counts=rng.choices([1, 2, 6, 12], k=rng.randrange(4)),
-        size=rng.choice(["0.1", "2", "400", "4.5-5.5", "80-100"]),
-        unit=rng.choice([*SIZES, "oz", ""]),
-        drained=rng.choice(["", "", "", "240", "70-90"]),
+        counts=rng.choices([1, 2, 3, 6, 12], k=depth),
+        separators=rng.choices("///xX×*", k=depth),
+        size=Measure(amount, rng.choice(WRITTEN_UNITS)),
+        drained=rng.choice([None, None, None, drained, drained]),
         cents=rng.choice([1200, 2400, rng.randrange(1, 30_000)]),
     )
 
 
-def offer_row(item, offer):
-    code = "".join(f"{count} x " for count in offer.counts) + offer.size + offer.unit
-    code += f" (dr {offer.drained}g)" if offer.drained else ""
-    return item.ingredient, f"s{offer.line}", code, money(offer.cents)
+def in_any_case(text):
+    return rng.choice([text, text.upper()])
+
+
+def typed_measure(measure):
+    spelling = rng.choice([measure.unit, *SPELLINGS.get(measure.unit, [])])
+    return measure.amount + rng.choice(["", " "]) + in_any_case(spelling)
+
+
+def typed_code(offer):
+    gap = rng.choice(["", " "])
+    code = "".join(f"{count}{gap}{mark}{gap}" for count, mark in zip(offer.counts, offer.separators))
+    code += typed_measure(offer.size)
+    if offer.drained:
+        code += f"{gap}({in_any_case(rng.choice(['dr', 'drained']))}{gap}{typed_measure(offer.drained)})"
+    return code
+
+
+def house_code(offer):
+    nesting = "/".join(map(str, offer.counts)) + "x" if offer.counts else ""
+    return nesting + "".join(offer.size) + (f" (dr {''.join(offer.drained)})" if offer.drained else "")
+
+
+def fixed(number, places):
+    whole, part = divmod(int(number * 10**places + Fraction(1, 2)), 10**places)
+    return f"{whole}.{part:0{places}}"
 
 
 def money(cents):
     return f"{cents // 100}.{cents % 100:02}"
 
 
+def extremes(numbers):
+    return sorted({min(numbers), max(numbers)})
+
+
 def shown(amounts, unit):
-    rounded = [int(end * 1000 + Fraction(1, 2)) for end in sorted({min(amounts), max(amounts)})]
-    return "-".join(f"{n // 1000}.{n % 1000:03}".rstrip("0").rstrip(".") for n in rounded) + f" {unit}"
+    return "-".join(fixed(end, 3).rstrip("0").rstrip(".") for end in extremes(amounts)) + f" {unit}"
+
+
+def usable_price(offer, amounts, unit):
+    prices = [Fraction(offer.cents, 100) / amount for amount in amounts]
+    return "-".join(fixed(end, 4) for end in extremes(prices)) + f"/{unit}"
 
 
 def save(name, header, rows):
-    with open(name, "w", newline="") as file:
+    with open(name, "w", newline="", encoding="utf-8") as file:
         csv.writer(file).writerows([header, *rows])
 
 
-def check(arguments, columns, expected_rows, expected_problems):
-    ran = subprocess.run([os.environ["PROGRAM"], *arguments], capture_output=True, text=True)
+def check(arguments, expected_rows, left_out, unmet=()):
+    """`left_out` and `unmet` hold the line and the reason of each offer and need to be reported."""
+    ran = subprocess.run([os.environ["PROGRAM"], *arguments], capture_output=True, encoding="utf-8")
     assert ran.returncode == 1, ran.stderr[-500:]
     for line, expected in zip(ran.stdout.splitlines()[1:], expected_rows, strict=True):
-        cells = re.split("  +", line)
-        assert (cells if cells[0] == "total" else [cells[i] for i in columns]) == expected, (line, expected)
-    assert [line.split(": ")[1] for line in ran.stderr.splitlines()] == expected_problems
+        assert re.split("  +", line) == expected, (line, expected)
+
+    problems = [("offers", *p) for p in sorted(set(left_out))] + [("needs", *p) for p in unmet]
+    for message, (sheet, line, reason) in zip(ran.stderr.splitlines(), problems, strict=True):
+        assert message.startswith(f"packs: {sheet}, line {line}: "), (message, sheet, line)
+        assert reason in message, (message, reason)
 
 
-def usable_offers(item, offers, unit, problems):
-    measured = [(offer, outcomes(item, offer, unit)) for offer in offers]
-    problems += [f"offers, line {offer.line}" for offer, amounts in measured if not amounts]
-    return [(offer, amounts) for offer, amounts in measured if amounts]
+def usable_offers(item, offers, unit, left_out):
+    quotes = []
+    for offer in offers:
+        try:
+            quotes.append((offer, outcomes(item, offer, unit)))
+        except Refused as reason:
+            left_out.append((offer.line, str(reason)))
+    return quotes
 
 
-def check_rank(market):
-    rows, problems = [], []
+def check_rank(market, unread, options, key):
+    rows, left_out = [], list(unread)
     for item, offers in market.items():
-        quotes = usable_offers(item, offers, item.unit, problems)
-        for offer, amounts in sorted(quotes, key=lambda quote: quote[0].cents / min(quote[1])):
-            rows.append([item.ingredient, f"s{offer.line}", shown(amounts, item.unit)])
-    check(["rank", "ingredients", "offers"], [0, 2, 5], rows, problems)
+        quotes = usable_offers(item, offers, item.unit, left_out)
+        for rank, (offer, amounts) in enumerate(sorted(quotes, key=lambda quote: key(*quote)), start=1):
+            sold = [f"s{offer.line}", house_code(offer), money(offer.cents)]
+            usable = [shown(amounts, item.unit), usable_price(offer, amounts, item.unit)]
+            rows.append([item.ingredient, str(rank), *sold, *usable])
+    check(["rank", "ingredients", "offers", *options], rows, left_out)
 
 
-def check_order(market):
-    needs, rows, problems, unmet, total = [], [], [], [], 0
-    for line, (item, offers) in enumerate(market.items(), start=2):
-        amount, unit = rng.choice(["12", "4800", "18-21"]), rng.choice(list(SIZES))
-        needs.append((item.ingredient, amount + unit))
-        choices = []
-        for offer, amounts in usable_offers(item, offers, unit, problems):
-            cases = math.ceil(max(ends(amount)) / min(amounts))
-            choices.append((cases * offer.cents, offer.line, cases, [cases * a for a in amounts]))
-        if not choices:
-            unmet.append(f"needs, line {line}")
-            continue
-        cents, offer_line, cases, amounts = min(choices)
-        rows.append([f"s{offer_line}", str(cases), shown(amounts, unit), money(cents)])
-        total += cents
+def best_order(item, offers, need, left_out):
+    """Returns the cost of covering a need, and its row of the output."""
+    if not need.unit:
+        raise Refused("there's no unit")
+    measured, _ = settle(item, need)
+    unit = {"weight": "wtoz", "volume": "floz"}[measured] if need.unit == "oz" else need.unit
+    choices = []
+    for offer, amounts in usable_offers(item, offers, unit, left_out):
+        cases = math.ceil(max(ends(need.amount)) / min(amounts))
+        choices.append((cases * offer.cents, offer.line, offer, cases, [cases * a for a in amounts]))
+    if not choices:
+        raise Refused(f"no offer of {item.ingredient} can be used")
+    cents, line, offer, cases, amounts = min(choices)
+    bought = [f"s{line}", house_code(offer), str(cases), shown(amounts, unit), money(cents)]
+    return cents, [item.ingredient, shown(ends(need.amount), unit), *bought]
+
+
+def check_order(market, unread):
+    needs, rows, left_out, unmet, total = [], [], list(unread), [], 0
+    for item in rng.sample(list(market), len(market)):
+        unit = rng.choice(WRITTEN_UNITS)
+        for amount in rng.choices(["12", "4800", "18-21", "2.5"], k=rng.choice([1, 1, 2])):
+            need = Measure(amount, unit)
+            needs.append((in_any_case(item.ingredient), typed_measure(need)))
+            try:
+                cents, row = best_order(item, market[item], need, left_out)
+            except Refused as reason:
+                unmet.append((len(needs) + 1, str(reason)))
+                continue
+            rows.append(row)
+            total += cents
     save("needs", ["ingredient", "need"], needs)
     rows.append(["total", money(total)])
-    check(["order", "ingredients", "offers", "needs"], [2, 4, 5, 6], rows, problems + unmet)
+    check(["order", "ingredients", "offers", "needs"], rows, left_out, unmet)
 
 
 def main(size):
-    market = {random_ingredient(n): [random_offer(2 + 10 * n + i) for i in range(10)] for n in range(size)}
-    save("ingredients", Ingredient._fields, market)
-    rows = [offer_row(item, offer) for item, offers in market.items() for offer in offers]
+    items = [random_ingredient(number) for number in range(size)]
+    market, rows, unread = {item: [] for item in items}, [], []
+    for line, item in enumerate(rng.choices(items, k=10 * size), start=2):
+        offer = random_offer(line)
+        rows.append((in_any_case(item.ingredient), f"s{line}", typed_code(offer), money(offer.cents)))
+        if may_be_fraction(offer):
+            unread.append((line, "may be a fraction"))
+        else:
+            market[item].append(offer)
+    save("ingredients", Ingredient._fields, items)
     save("offers", ["ingredient", "supplier", "pack", "price"], rows)
-    check_rank(market)
-    check_order(market)
+    check_rank(market, unread, [], key=lambda offer, amounts: offer.cents / min(amounts))
+    check_rank(market, unread, ["--by", "quantity"], key=lambda _, amounts: -min(amounts))
+    check_order(market, unread)
 
 
 main(int(sys.argv[1]) if len(sys.argv) > 1 else 2000)
