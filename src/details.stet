@@ -1,7 +1,9 @@
 // What the buyer knows about an ingredient. It settles unclear units, and is the only way from one
 // dimension to another.
+import ./fractions { products_regroup }
+import ./meaning { can_convert, in_base_units, is_clear, piece_at, rate, unit_meant }
 import ./packs { Measure }
-import ./ranges { Range }
+import ./ranges { End, Range }
 import ./ratios { Ratio }
 import ./units { Dimension, Unit, WrittenUnit }
 
@@ -23,6 +25,13 @@ pub data Details {
 // An amount in its dimension's base unit.
 pub data Quantity { dimension: Dimension, amount: Range }
 
+pub spec fn Quantity.is_meant_by(self, measure: Measure, known: Details) -> Bool {
+  unit_meant(measure.unit, known) is some(unit)
+    and @dimension == unit.dimension
+    and @amount.low.value() == in_base_units(measure.low, unit)
+    and @amount.high.value() == in_base_units(measure.high, unit)
+}
+
 pub table QuantityError | message: Str {
   unclear_ounce         | "oz may be a weight or a volume, so the ingredient's form is needed"
   unclear_bare          | "there's no unit, so the ingredient's bare_unit is needed"
@@ -41,6 +50,7 @@ pub fn Details.settle_unit(self, written: WrittenUnit) -> Unit {
   claim if written is :clear(unit) { succeeds and result == unit }
   claim fails
     == ((written is :ounce and @form is none) or (written is :bare and @bare_unit is none))
+  claim if succeeds { unit_meant(written, self) == result }
 
   match written {
     :clear(unit) => unit
@@ -51,6 +61,8 @@ pub fn Details.settle_unit(self, written: WrittenUnit) -> Unit {
 
 pub fn Details.settle(self, measure: Measure) -> Quantity {
   claim if succeeds { result.amount.varies() == (measure.low < measure.high) }
+  claim succeeds == is_clear(measure, self)
+  claim if succeeds { result.is_meant_by(measure, self) }
 
   unit = @settle_unit(measure.unit)
   written = Range.between(Ratio.from_decimal(measure.low), Ratio.from_decimal(measure.high))
@@ -72,13 +84,22 @@ pub fn grams_in(measure: Measure) -> Range? {
 }
 
 pub fn Details.convert(self, quantity: Quantity, wanted: Dimension) -> Range {
-  spec crosses_volume = (quantity.dimension is :volume) != (wanted is :volume)
-  spec crosses_count = (quantity.dimension is :count) != (wanted is :count)
-  claim fails == ((crosses_volume and @density is none) or (crosses_count and @piece_grams is none))
+  claim succeeds == can_convert(quantity.dimension, wanted, self)
   claim if succeeds and quantity.amount.varies() { result.varies() }
 
+  claim if succeeds {
+    every end: End {
+      result.at(end) == quantity.amount.at(end)
+        .times(rate(quantity.dimension, wanted, self, piece_at(end, wanted, self)))
+    }
+  }
+
   if quantity.dimension == wanted { return quantity.amount }
-  quantity.amount.times(@grams_per_base_unit(quantity.dimension)).over(@grams_per_base_unit(wanted))
+  given_grams = @grams_per_base_unit(quantity.dimension)
+  wanted_grams = @grams_per_base_unit(wanted)
+  proof products_regroup(quantity.amount.at(:low), given_grams.at(:low), wanted_grams.at(:high))
+  proof products_regroup(quantity.amount.at(:high), given_grams.at(:high), wanted_grams.at(:low))
+  quantity.amount.times(given_grams).over(wanted_grams)
 }
 
 fn Details.grams_per_base_unit(self, dimension: Dimension) -> Range {

@@ -1,8 +1,15 @@
 // A number that's only known to lie between two ends. A fixed number has equal ends.
+import ./fractions { Fraction }
 import ./ratios { Ratio, at_most, less, products_keep_order }
 
 pub type Range { pub readonly low: Ratio, pub readonly high: Ratio }
   claim at_most(@low, @high)
+
+pub type End = low | high
+
+pub spec fn Range.at(self, end: End) -> Fraction {
+  if end is :low { @low.value() } else { @high.value() }
+}
 
 pub spec fn Range.holds(self, actual: Ratio) -> Bool {
   at_most(@low, actual) and at_most(actual, @high)
@@ -24,6 +31,8 @@ pub spec fn Range.is_product(self, a: Range, b: Range) -> Bool {
 
 pub fn Range.times(self, other: Range) -> Range {
   claim result.is_product(self, other)
+  claim result.low.value() == @low.value().times(other.low.value())
+  claim result.high.value() == @high.value().times(other.high.value())
   claim result.varies() == (@varies() or other.varies())
 
   low = @low.times(other.low)
@@ -44,6 +53,8 @@ pub proof fn no_product_is_left_out(a: Range, b: Range, ab: Range, x: Ratio, y: 
 
 pub fn Range.over(self, other: Range) -> Range {
   claim result.is_product(self, other.inverse())
+  claim result.low.value() == @low.value().over(other.high.value())
+  claim result.high.value() == @high.value().over(other.low.value())
   claim result.varies() == (@varies() or other.varies())
 
   @times(other.inverse())

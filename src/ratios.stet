@@ -1,10 +1,15 @@
 // Exact fractions above zero. Nothing is rounded until it's printed, so a need of exactly three
 // cases never turns into four, and no nesting is deep enough to overflow.
 import big { Nat }
+import ./fractions { Fraction }
 
 // It isn't kept in lowest terms, so use `is_below` to compare two.
 pub type Ratio { pub readonly top: Nat, pub readonly bottom: Nat }
   claim @top.value() > 0 and @bottom.value() > 0
+
+pub spec fn Ratio.value(self) -> Fraction {
+  Fraction { top: @top.value(), bottom: @bottom.value() }
+}
 
 pub spec fn less(a: Ratio, b: Ratio) -> Bool {
   a.top.value() * b.bottom.value() < b.top.value() * a.bottom.value()
@@ -27,6 +32,7 @@ pub fn Ratio.from_nat(whole: Nat) -> Ratio {
 
 pub fn Ratio.from_decimal<D: Decimal>(number: D) -> Ratio {
   require number.units > 0
+  claim result.value() == fractions.decimal(number)
 
   Ratio(number.units, 10.pow(D.places))
 }
@@ -74,7 +80,11 @@ pub fn Ratio.is_below(self, other: Ratio) -> Bool {
   @top.mul(other.bottom).compare(other.top.mul(@bottom)) < 0
 }
 
-pub fn Ratio.is_whole(self) -> Bool { @divided().remainder.is_zero() }
+pub fn Ratio.is_whole(self) -> Bool {
+  claim result == @value().is_whole()
+
+  @divided().remainder.is_zero()
+}
 
 // Returns the smallest whole number that's at least this.
 pub fn Ratio.ceiling(self) -> Nat {
