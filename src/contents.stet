@@ -1,13 +1,38 @@
 // What a whole case holds, and how much of that a kitchen can use.
 import ./details { Details, Quantity, QuantityError, grams_in }
+import ./fractions { decimal, whole }
+import ./meaning {
+  as_weight, can_measure, food_in_item, makes_sense, net_in_item, product, usable_at,
+}
 import ./packs { Pack }
-import ./ranges { Range }
+import ./ranges { End, Range }
 import ./ratios { Ratio }
 import ./units { Dimension, WrittenUnit }
 
 pub data Contents { net: Quantity, drained_grams: Range? }
 
 pub fn Contents.of(pack: Pack, known: Details) -> Contents {
+  spec in_case = whole(product(pack.counts))
+  claim succeeds == makes_sense(pack, known)
+  claim if succeeds and net_in_item(pack, known) is some(size) {
+    result.net.dimension == size.unit.dimension
+      and every end: End { result.net.amount.at(end) == size.at(end).times(in_case) }
+  }
+
+  claim if succeeds { (result.drained_grams is none) == (pack.drained is none) }
+  claim if succeeds and pack.drained is some(written) and as_weight(written) is some(weight) {
+    result.drained_grams is some(total)
+      and every end: End { total.at(end) == weight.at(end).times(in_case) }
+  }
+
+  claim if succeeds {
+    result.net.amount.varies() == (pack.size.low < pack.size.high)
+  }
+
+  claim if succeeds and pack.drained is some(written) and result.drained_grams is some(total) {
+    total.varies() == (written.low < written.high)
+  }
+
   item = known.settle(pack.size)
   items = Range.exactly(items_in_case(pack.counts))
   net = Quantity { dimension: item.dimension, amount: item.amount.times(items) }
@@ -23,8 +48,15 @@ pub fn Contents.of(pack: Pack, known: Details) -> Contents {
 }
 
 fn items_in_case(counts: [packs.Count]) -> Ratio {
+  claim result.value() == whole(product(counts))
+
   var items = Ratio(1)
-  for count in counts { items = items.times(Ratio(count)) }
+  for index, count in counts {
+    invariant items.value() == whole(product(counts[..index]))
+
+    items = items.times(Ratio(count))
+  }
+
   items
 }
 
@@ -52,6 +84,12 @@ pub fn usable(pack: Pack, known: Details, wanted: Dimension) -> Range {
     result.varies()
   }
 
+  // A pack is refused only for a reason, and otherwise both ends are just what its label means.
+  claim succeeds == can_measure(pack, known, wanted)
+  claim if succeeds {
+    every end: End { result.at(end) == usable_at(end, pack, known, wanted) }
+  }
+
   contents = Contents.of(pack, known)
   is_counted = wanted is :count and contents.net.dimension is :count
   food = if contents.drained_grams is some(amount) and not is_counted {
@@ -61,6 +99,13 @@ pub fn usable(pack: Pack, known: Details, wanted: Dimension) -> Range {
   }
 
   share = Ratio.from_decimal(known.yield_percent).over(Ratio(100))
+  prove share.value() == decimal(known.yield_percent).over(whole(100))
+  prove food_in_item(pack, known, wanted) is some(each_item)
+    and food.dimension == each_item.unit.dimension
+    and every end: End {
+      food.amount.at(end) == each_item.at(end).times(whole(product(pack.counts)))
+    }
+
   known.convert(food, wanted).times(Range.exactly(share))
 }
 

@@ -1,7 +1,7 @@
 // What the buyer knows about an ingredient. It settles unclear units, and is the only way from one
 // dimension to another.
 import ./fractions { products_regroup }
-import ./meaning { can_convert, in_base_units, is_clear, piece_at, rate, unit_meant }
+import ./meaning { as_weight, can_convert, in_base_units, is_clear, piece_at, rate, unit_meant }
 import ./packs { Measure }
 import ./ranges { End, Range }
 import ./ratios { Ratio }
@@ -79,6 +79,11 @@ pub const weighed = Details { form: :solid }
 
 // Returns none if the unit is missing, or isn't one of weight.
 pub fn grams_in(measure: Measure) -> Range? {
+  claim (result is none) == (as_weight(measure) is none)
+  claim if result is some(grams) and as_weight(measure) is some(weight) {
+    grams.at(:low) == weight.at(:low) and grams.at(:high) == weight.at(:high)
+  }
+
   quantity = weighed.settle(measure) catch _ { return none }
   if quantity.dimension is :weight { quantity.amount } else { none }
 }

@@ -19,6 +19,11 @@ pub spec fn Fraction.over(self, other: Fraction) -> Fraction {
   Fraction { top: @top * other.bottom, bottom: @bottom * other.top }
 }
 
+// Both bottoms have to be above zero.
+pub spec fn Fraction.at_most(self, other: Fraction) -> Bool {
+  @top * other.bottom <= other.top * @bottom
+}
+
 pub spec fn Fraction.is_whole(self) -> Bool { @bottom > 0 and @top % @bottom == 0 }
 
 pub proof fn products_regroup(a: Fraction, b: Fraction, c: Fraction) {

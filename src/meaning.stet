@@ -2,7 +2,7 @@
 // hold the code to this, so it mustn't call the code that it checks.
 import ./details { Details }
 import ./fractions { Fraction, decimal, whole }
-import ./packs { Measure, Number }
+import ./packs { Count, Measure, Number, Pack }
 import ./ranges { End }
 import ./units { Dimension, Unit, WrittenUnit }
 
@@ -54,4 +54,67 @@ pub spec fn grams_in_one(dimension: Dimension, known: Details, piece: Fraction) 
 pub spec fn piece_at(end: End, wanted: Dimension, known: Details) -> Fraction {
   grams = known.piece_grams else return whole(1)
   if (end is :low) == (wanted is :count) { grams.high.value() } else { grams.low.value() }
+}
+
+pub spec fn product(counts: [Count]) -> Int {
+  claim result >= 1
+
+  last = counts.last() else return 1
+  product(counts[..counts.size - 1]) * last
+}
+
+// A measure whose unit has been settled.
+pub spec data Amount { low: Number, high: Number, unit: Unit }
+
+pub spec fn Amount.at(self, end: End) -> Fraction {
+  in_base_units(if end is :low { @low } else { @high }, @unit)
+}
+
+pub spec fn net_in_item(pack: Pack, known: Details) -> Amount? {
+  if not is_clear(pack.size, known) { return none }
+  Amount { low: pack.size.low, high: pack.size.high, unit: try unit_meant(pack.size.unit, known) }
+}
+
+// Returns none unless the measure names a weight. Its ounces can't be fluid ones.
+pub spec fn as_weight(measure: Measure) -> Amount? {
+  unit = match measure.unit {
+    :clear(named) if named.dimension is :weight => named
+    :ounce => Unit.wtoz
+    else => return none
+  }
+
+  Amount { low: measure.low, high: measure.high, unit }
+}
+
+// True if the size is clear, and any drained weight is a weight that an item could hold.
+pub spec fn makes_sense(pack: Pack, known: Details) -> Bool {
+  net = net_in_item(pack, known) else return false
+  written = pack.drained else return true
+  drained = as_weight(written) else return false
+  net.unit.dimension is not :weight
+    or (drained.at(:low).at_most(net.at(:low)) and drained.at(:high).at_most(net.at(:high)))
+}
+
+// The food in one item is its drained weight, if it has one, except that draining loses no pieces.
+pub spec fn food_in_item(pack: Pack, known: Details, wanted: Dimension) -> Amount? {
+  net = try net_in_item(pack, known)
+  drained = pack.drained else return net
+  if wanted is :count and net.unit.dimension is :count { net } else { as_weight(drained) }
+}
+
+pub spec fn can_measure(pack: Pack, known: Details, wanted: Dimension) -> Bool {
+  opaque
+  makes_sense(pack, known)
+    and food_in_item(pack, known, wanted) is some(food)
+    and can_convert(food.unit.dimension, wanted, known)
+}
+
+// What's usable in a case at its worst or at its best, in the wanted dimension's base unit.
+pub spec fn usable_at(end: End, pack: Pack, known: Details, wanted: Dimension) -> Fraction {
+  opaque
+  food = food_in_item(pack, known, wanted) else return whole(0)
+  food.at(end)
+    .times(whole(product(pack.counts)))
+    .times(rate(food.unit.dimension, wanted, known, piece_at(end, wanted, known)))
+    .times(decimal(known.yield_percent).over(whole(100)))
 }
