@@ -1,8 +1,9 @@
 // What a whole case holds, and how much of that a kitchen can use.
 import ./details { Details, Quantity, QuantityError, grams_in }
-import ./fractions { decimal, whole }
+import ./fractions { between, decimal, whole }
 import ./meaning {
-  as_weight, can_measure, food_in_item, makes_sense, net_in_item, product, usable_at,
+  Delivery, as_weight, can_measure, food_in_item, makes_sense, may_arrive, net_in_item, product,
+  usable_at, usable_if,
 }
 import ./packs { Pack }
 import ./ranges { End, Range }
@@ -88,6 +89,15 @@ pub fn usable(pack: Pack, known: Details, wanted: Dimension) -> Range {
   claim succeeds == can_measure(pack, known, wanted)
   claim if succeeds {
     every end: End { result.at(end) == usable_at(end, pack, known, wanted) }
+  }
+
+  // The range is never narrowed: whatever arrives is between its ends.
+  claim every delivery: Delivery {
+    if succeeds and may_arrive(delivery, pack, known, wanted) {
+      between(result.at(:low), usable_if(delivery, pack, known, wanted), result.at(:high))
+    }
+  } by {
+    meaning.no_delivery_is_left_out(delivery, pack, known, wanted)
   }
 
   contents = Contents.of(pack, known)

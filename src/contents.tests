@@ -21,3 +21,17 @@ test "a drained weight has to make sense" {
   expect usable_in(too_heavy, :weight) fails :drained_above_net
   expect usable_in(each("400g (dr 240ml)", "400g (dr 240)"), :weight) fails :drained_not_weight
 }
+
+test "the counts, the drained weight, the density, the piece weight and the yield all apply" {
+  olives = Details {
+    density: Ratio(5, 4),
+    piece_grams: Range.between(Ratio(4), Ratio(5)),
+    yield_percent: 80,
+  }
+
+  expect usable_in("2/3x1l (dr 0.5-0.6kg)", :weight, olives) == "2400-2880"
+  expect usable_in("2/3x1l (dr 0.5-0.6kg)", :volume, olives) == "1920-2304"
+  expect usable_in("2/3x1l (dr 0.5-0.6kg)", :count, olives) == "480-720"
+  expect usable_in("2/3x1-2l", :count, olives) == "1200-3000"
+  expect usable_in("2/3x50-60ct", :volume, olives) == "768-1152"
+}

@@ -24,8 +24,41 @@ pub spec fn Fraction.at_most(self, other: Fraction) -> Bool {
   @top * other.bottom <= other.top * @bottom
 }
 
+// True if 0 < a <= b.
+pub spec fn rising(a: Fraction, b: Fraction) -> Bool {
+  opaque
+  a.top > 0 and a.bottom > 0 and b.top > 0 and b.bottom > 0 and a.at_most(b)
+}
+
+pub spec fn between(low: Fraction, middle: Fraction, high: Fraction) -> Bool {
+  rising(low, middle) and rising(middle, high)
+}
+
 pub spec fn Fraction.is_whole(self) -> Bool { @bottom > 0 and @top % @bottom == 0 }
 
 pub proof fn products_regroup(a: Fraction, b: Fraction, c: Fraction) {
   claim a.times(b).over(c) == a.times(b.over(c))
+}
+
+pub proof fn times_keeps_order(a: Fraction, b: Fraction, c: Fraction, d: Fraction) {
+  require rising(a, b) and rising(c, d)
+
+  claim rising(a.times(c), b.times(d))
+
+  whole_products_keep_order(a.top * b.bottom, b.top * a.bottom, c.top * d.bottom, d.top * c.bottom)
+}
+
+pub proof fn over_turns_order(a: Fraction, b: Fraction, c: Fraction, d: Fraction) {
+  require rising(a, b) and rising(c, d)
+
+  claim rising(a.over(d), b.over(c))
+
+  whole_products_keep_order(a.top * b.bottom, b.top * a.bottom, c.top * d.bottom, d.top * c.bottom)
+}
+
+pub proof fn whole_products_keep_order(a: Int, b: Int, c: Int, d: Int) {
+  require 0 < a <= b and 0 < c <= d
+
+  claim a * c <= b * d
+  claim (a * c < b * d) == (a < b or c < d)
 }

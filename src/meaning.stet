@@ -1,7 +1,11 @@
 // What a label means, worked out for one number at a time and with no arithmetic on ranges. Claims
 // hold the code to this, so it mustn't call the code that it checks.
+part meaning_lemmas
+
 import ./details { Details }
-import ./fractions { Fraction, decimal, whole }
+import ./fractions {
+  Fraction, between, decimal, over_turns_order, rising, times_keeps_order, whole,
+}
 import ./packs { Count, Measure, Number, Pack }
 import ./ranges { End }
 import ./units { Dimension, Unit, WrittenUnit }
@@ -109,12 +113,44 @@ pub spec fn can_measure(pack: Pack, known: Details, wanted: Dimension) -> Bool {
     and can_convert(food.unit.dimension, wanted, known)
 }
 
-// What's usable in a case at its worst or at its best, in the wanted dimension's base unit.
+// How a case turns out: the food in an item, in base units, and the grams in a piece, on average.
+pub spec data Delivery { item: Fraction, piece: Fraction }
+
+// What's usable in a case that turns out this way, in the wanted dimension's base unit.
+pub spec fn usable_if(
+  delivery: Delivery,
+  pack: Pack,
+  known: Details,
+  wanted: Dimension,
+) -> Fraction {
+  food = food_in_item(pack, known, wanted) else return whole(0)
+  delivery.item
+    .times(whole(product(pack.counts)))
+    .times(rate(food.unit.dimension, wanted, known, delivery.piece))
+    .times(share_kept(known))
+}
+
+pub spec fn share_kept(known: Details) -> Fraction { decimal(known.yield_percent).over(whole(100)) }
+
+// What's usable in a case at its worst or at its best.
 pub spec fn usable_at(end: End, pack: Pack, known: Details, wanted: Dimension) -> Fraction {
   opaque
   food = food_in_item(pack, known, wanted) else return whole(0)
-  food.at(end)
-    .times(whole(product(pack.counts)))
-    .times(rate(food.unit.dimension, wanted, known, piece_at(end, wanted, known)))
-    .times(decimal(known.yield_percent).over(whole(100)))
+  usable_if(
+    Delivery { item: food.at(end), piece: piece_at(end, wanted, known) },
+    pack,
+    known,
+    wanted,
+  )
+}
+
+// True if the label and the ingredient's piece weight both allow this delivery.
+pub spec fn may_arrive(delivery: Delivery, pack: Pack, known: Details, wanted: Dimension) -> Bool {
+  food_in_item(pack, known, wanted) is some(food)
+    and between(food.at(:low), delivery.item, food.at(:high))
+    and between(
+      known.piece_grams?.at(:low) else whole(1),
+      delivery.piece,
+      known.piece_grams?.at(:high) else whole(1),
+    )
 }

@@ -1,7 +1,7 @@
 // Exact fractions above zero. Nothing is rounded until it's printed, so a need of exactly three
 // cases never turns into four, and no nesting is deep enough to overflow.
 import big { Nat }
-import ./fractions { Fraction }
+import ./fractions { Fraction, whole_products_keep_order }
 
 // It isn't kept in lowest terms, so use `is_below` to compare two.
 pub type Ratio { pub readonly top: Nat, pub readonly bottom: Nat }
@@ -61,13 +61,6 @@ pub proof fn products_keep_order(a: Ratio, b: Ratio, c: Ratio, d: Ratio, ac: Rat
     c.top.value() * d.bottom.value(),
     d.top.value() * c.bottom.value(),
   )
-}
-
-proof fn whole_products_keep_order(a: Int, b: Int, c: Int, d: Int) {
-  require 0 < a <= b and 0 < c <= d
-
-  claim a * c <= b * d
-  claim (a * c < b * d) == (a < b or c < d)
 }
 
 pub fn Ratio.inverse(self) -> Ratio { Ratio { top: @bottom, bottom: @top } }

@@ -1,0 +1,67 @@
+// What follows from the meaning of a label.
+part of meaning
+
+// A range is never narrowed, since whatever arrives is between its ends.
+pub proof fn no_delivery_is_left_out(
+  delivery: Delivery,
+  pack: Pack,
+  known: Details,
+  wanted: Dimension,
+) {
+  require may_arrive(delivery, pack, known, wanted)
+
+  claim between(
+    usable_at(:low, pack, known, wanted),
+    usable_if(delivery, pack, known, wanted),
+    usable_at(:high, pack, known, wanted),
+  )
+
+  if food_in_item(pack, known, wanted) is some(food) {
+    worst = Delivery { item: food.at(:low), piece: piece_at(:low, wanted, known) }
+    best = Delivery { item: food.at(:high), piece: piece_at(:high, wanted, known) }
+    better_delivery_gives_more(worst, delivery, pack, known, wanted)
+    better_delivery_gives_more(delivery, best, pack, known, wanted)
+  }
+}
+
+proof fn better_delivery_gives_more(
+  worse: Delivery,
+  better: Delivery,
+  pack: Pack,
+  known: Details,
+  wanted: Dimension,
+) {
+  require food_in_item(pack, known, wanted) is not none and rising(worse.item, better.item)
+  require if wanted is :count {
+    rising(better.piece, worse.piece)
+  } else {
+    rising(worse.piece, better.piece)
+  }
+
+  claim rising(usable_if(worse, pack, known, wanted), usable_if(better, pack, known, wanted))
+
+  if food_in_item(pack, known, wanted) is some(food) {
+    given = food.unit.dimension
+    items = whole(product(pack.counts))
+    low_rate = rate(given, wanted, known, worse.piece)
+    high_rate = rate(given, wanted, known, better.piece)
+    if given != wanted {
+      over_turns_order(
+        grams_in_one(given, known, worse.piece),
+        grams_in_one(given, known, better.piece),
+        grams_in_one(wanted, known, better.piece),
+        grams_in_one(wanted, known, worse.piece),
+      )
+    }
+
+    times_keeps_order(worse.item, better.item, items, items)
+    (low, high) = (worse.item.times(items), better.item.times(items))
+    times_keeps_order(low, high, low_rate, high_rate)
+    times_keeps_order(
+      low.times(low_rate),
+      high.times(high_rate),
+      share_kept(known),
+      share_kept(known),
+    )
+  }
+}
