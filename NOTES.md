@@ -7,6 +7,7 @@
 - **Do size grades appear in the pack column?** Shrimp graded `16/20ct` would be read as 16 packs of 20 pieces. Can numbers such as `6/#10` are refused.
 - **Are gallons, quarts, pints and fluid ounces US or imperial?** They're US here.
 - **Are variable-weight packs billed by the case or by weight?** Every price here is for one case.
+- **Which is right when a label's drained weight and the ingredient's details disagree?** A drained weight above what the volume weighs at the density is refused, since a slip such as `720ml (dr 4kg)` would win the order and leave the kitchen short. Beside a count, as in `10ct (dr 9kg)`, it's believed whatever the `piece_weight`, since pieces differ among suppliers.
 
 ## Rules that must always hold
 1. Weight and volume are never compared unless I've supplied a density.
@@ -20,7 +21,7 @@
 - In a code, capitals and spaces between the parts don't matter, nor do periods in a unit.
 - Counts and amounts are above zero, and so are prices and needs. An amount has at most 6 decimal places and a price 2. A number that doesn't fit is refused, never rounded.
 - Pieces come whole: `2.5dz` is accepted, and `2.5ct` isn't.
-- A drained weight needs its own unit of weight, and its `oz` is always a weight. If the size is a weight too, neither end of the drained weight may be above the same end of the size.
+- A drained weight needs its own unit of weight, and its `oz` is always a weight. If the size is a weight too, or a volume of an ingredient that has a density, neither end of the drained weight may be above the same end of the size.
 - If a pack gives a count and a drained weight, the count is used when pieces are wanted.
 - Tied offers keep the order of their sheet, and an order takes the first of them.
 - A need has to name its unit, since `bare_unit` is only for pack codes. A need that's a range is covered to its high end.

@@ -1,6 +1,6 @@
 // What a whole case holds, and how much of that a kitchen can use.
 import ./details { Details, Quantity, QuantityError, grams_in }
-import ./fractions { between, decimal, whole }
+import ./fractions { between, decimal, rising, whole }
 import ./meaning {
   Delivery, as_weight, can_measure, food_in_item, makes_sense, may_arrive, net_in_item, product,
   usable_at, usable_if,
@@ -40,12 +40,22 @@ pub fn Contents.of(pack: Pack, known: Details) -> Contents {
 
   drained = pack.drained else return Contents { net, drained_grams: none }
   grams = grams_in(drained) else fail QuantityError.drained_not_weight
-  if item.dimension is :weight
-      and (item.amount.low.is_below(grams.low) or item.amount.high.is_below(grams.high)) {
+  if net_grams(item, known) is some(full)
+      and (full.low.is_below(grams.low) or full.high.is_below(grams.high)) {
     fail QuantityError.drained_above_net
   }
 
   Contents { net, drained_grams: grams.times(items) }
+}
+
+// Returns none for pieces, since a label's drained weight says more about them than a usual weight
+// does, and for a volume with no density.
+fn net_grams(item: Quantity, known: Details) -> Range? {
+  match item.dimension {
+    :weight => item.amount
+    :volume => item.amount.times(Range.exactly(try known.density))
+    :count => none
+  }
 }
 
 fn items_in_case(counts: [packs.Count]) -> Ratio {
@@ -98,6 +108,16 @@ pub fn usable(pack: Pack, known: Details, wanted: Dimension) -> Range {
     }
   } by {
     meaning.no_delivery_is_left_out(delivery, pack, known, wanted)
+  }
+
+  // Nobody is told that they can use more than the case holds.
+  claim if succeeds and net_in_item(pack, known) is some(net) and net.unit.dimension == wanted {
+    every end: End {
+      rising(result.at(end), net.at(end).times(whole(product(pack.counts))))
+    }
+  } by {
+    meaning.usable_is_within_net(:low, pack, known, wanted)
+    meaning.usable_is_within_net(:high, pack, known, wanted)
   }
 
   contents = Contents.of(pack, known)

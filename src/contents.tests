@@ -35,3 +35,11 @@ test "the counts, the drained weight, the density, the piece weight and the yiel
   expect usable_in("2/3x1-2l", :count, olives) == "1200-3000"
   expect usable_in("2/3x50-60ct", :volume, olives) == "768-1152"
 }
+
+test "a jar can't drain to more than its volume weighs" {
+  pickles = Details { density: Ratio(5, 4) }
+  too_heavy = each("12x720ml (dr 4kg)", "720ml (dr 900.000001g)", "720-800ml (dr 901-1000g)")
+  expect usable_in(too_heavy, each(:weight, :volume), pickles) fails :drained_above_net
+  expect usable_in("720ml (dr 900g)", :volume, pickles) == "720"
+  expect usable_in("720ml (dr 4kg)", :weight) == "4000"  // With no density, they aren't compared.
+}

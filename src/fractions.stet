@@ -24,10 +24,12 @@ pub spec fn Fraction.at_most(self, other: Fraction) -> Bool {
   @top * other.bottom <= other.top * @bottom
 }
 
+pub spec fn Fraction.is_positive(self) -> Bool { @top > 0 and @bottom > 0 }
+
 // True if 0 < a <= b.
 pub spec fn rising(a: Fraction, b: Fraction) -> Bool {
   opaque
-  a.top > 0 and a.bottom > 0 and b.top > 0 and b.bottom > 0 and a.at_most(b)
+  a.is_positive() and b.is_positive() and a.at_most(b)
 }
 
 pub spec fn between(low: Fraction, middle: Fraction, high: Fraction) -> Bool {
@@ -38,6 +40,16 @@ pub spec fn Fraction.is_whole(self) -> Bool { @bottom > 0 and @top % @bottom == 
 
 pub proof fn products_regroup(a: Fraction, b: Fraction, c: Fraction) {
   claim a.times(b).over(c) == a.times(b.over(c))
+}
+
+pub proof fn factors_swap(a: Fraction, b: Fraction, c: Fraction) {
+  claim a.times(b).times(c) == a.times(c).times(b)
+}
+
+pub proof fn divide_both_sides(a: Fraction, b: Fraction, c: Fraction) {
+  require a.is_positive() and b.is_positive() and c.is_positive() and a.at_most(b.times(c))
+
+  claim rising(a.times(whole(1).over(c)), b)
 }
 
 pub proof fn times_keeps_order(a: Fraction, b: Fraction, c: Fraction, d: Fraction) {

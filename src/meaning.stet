@@ -95,8 +95,17 @@ pub spec fn makes_sense(pack: Pack, known: Details) -> Bool {
   net = net_in_item(pack, known) else return false
   written = pack.drained else return true
   drained = as_weight(written) else return false
-  net.unit.dimension is not :weight
-    or (drained.at(:low).at_most(net.at(:low)) and drained.at(:high).at_most(net.at(:high)))
+  fits(drained.at(:low), net.at(:low), net.unit, known)
+    and fits(drained.at(:high), net.at(:high), net.unit, known)
+}
+
+// False if `grams` is known to be more than `net`, which is in the base of this unit.
+spec fn fits(grams: Fraction, net: Fraction, unit: Unit, known: Details) -> Bool {
+  match (unit.dimension, known.density) {
+    (:weight, _) => grams.at_most(net)
+    (:volume, some(density)) => grams.at_most(net.times(density.value()))
+    (:volume, none) | (:count, _) => true
+  }
 }
 
 // The food in one item is its drained weight, if it has one, except that draining loses no pieces.

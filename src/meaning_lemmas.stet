@@ -65,3 +65,33 @@ proof fn better_delivery_gives_more(
     )
   }
 }
+
+// Draining and trimming never add food.
+pub proof fn usable_is_within_net(end: End, pack: Pack, known: Details, wanted: Dimension) {
+  claim if can_measure(pack, known, wanted)
+      and net_in_item(pack, known) is some(net)
+      and net.unit.dimension == wanted {
+    rising(usable_at(end, pack, known, wanted), net.at(end).times(whole(product(pack.counts))))
+  }
+
+  if can_measure(pack, known, wanted)
+      and net_in_item(pack, known) is some(net)
+      and net.unit.dimension == wanted
+      and food_in_item(pack, known, wanted) is some(food) {
+    items = whole(product(pack.counts))
+    to_wanted = rate(food.unit.dimension, wanted, known, piece_at(end, wanted, known))
+    prove food.at(end).is_positive() and net.at(end).is_positive()
+    if food.unit.dimension != wanted and known.density is some(density) {
+      fractions.divide_both_sides(food.at(end), net.at(end), density.value())
+    }
+
+    times_keeps_order(food.at(end).times(to_wanted), net.at(end), items, items)
+    fractions.factors_swap(food.at(end), to_wanted, items)
+    times_keeps_order(
+      food.at(end).times(items).times(to_wanted),
+      net.at(end).times(items),
+      share_kept(known),
+      whole(1),
+    )
+  }
+}

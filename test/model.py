@@ -78,8 +78,10 @@ def outcomes(item, offer, wanted):
         if unit not in WEIGHTS:
             raise Refused("needs a unit of weight")
         drained = [end * WEIGHTS[unit] for end in ends(offer.drained.amount)]
-        if given == "weight" and (drained[0] > amounts[0] or drained[-1] > amounts[-1]):
-            raise Refused("more than the net weight")
+        if given == "weight" or (given == "volume" and item.density):
+            net = [amount * grams_in_one(item, given)[0] for amount in amounts]
+            if drained[0] > net[0] or drained[-1] > net[-1]:
+                raise Refused("more than the net weight")
         if not given == kind(wanted) == "count":
             given, amounts = "weight", drained
     if given != kind(wanted):
