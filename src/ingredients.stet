@@ -44,8 +44,14 @@ pub fn Ingredients.parse(text: Str) -> Ingredients {
 
 pub fn Ingredients.find(self, name: Str) -> Ingredient? { @by_key.get(unicode.name_key(name)) }
 
+pub spec fn Ingredients.is_named_in(self, row: Row, ingredient: Ingredient) -> Bool {
+  row.cell("ingredient") is some(name) and @find(name) == ingredient
+}
+
 // Returns the ingredient that a row of another sheet is about.
 pub fn Ingredients.named_in(self, row: Row) -> Ingredient {
+  claim if succeeds { @is_named_in(row, result) }
+
   row.value("ingredient", "in the sheet of ingredients", name => @find(name))
 }
 

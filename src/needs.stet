@@ -1,18 +1,66 @@
 // The sheet of what the kitchen needs.
 import ./details { Quantity }
 import ./ingredients { Ingredient, Ingredients }
+import ./meaning { is_clear, unit_meant }
 import ./packs { Measure }
-import ./sheets { CellError, Problem, Row, Sheet }
+import ./sheets { CellError, Problem, Row, Sheet, is_reported }
 import ./units { Unit }
 
 // `quantity` is of usable food, and `unit` is the one that it was written in.
 pub data Need { line: Size, ingredient: Ingredient, quantity: Quantity, unit: Unit }
 
+pub spec fn Need.is_read_from(self, row: Row, known: Ingredients) -> Bool {
+  opaque
+  @line == row.line
+    and known.is_named_in(row, @ingredient)
+    and row.cell("need") is some(cell)
+    and Measure.parse(cell) returns measure
+    and @quantity.is_meant_by(measure, @ingredient.details)
+    and unit_meant(measure.unit, @ingredient.details) == @unit
+}
+
+spec fn Need.is_from_one_of(self, rows: [Row], known: Ingredients) -> Bool {
+  any row in rows { @is_read_from(row, known) }
+}
+
+spec fn states_a_need(row: Row, known: Ingredients) -> Bool {
+  opaque
+  row.cell("ingredient") is some(name)
+    and known.find(name) is some(ingredient)
+    and row.cell("need") is some(cell)
+    and Measure.parse(cell) returns measure
+    and measure.unit is not :bare
+    and is_clear(measure, ingredient.details)
+}
+
 pub data Needs { listed: List<Need> = [], unread: List<Problem> = [] }
 
+pub spec fn Needs.accounts_for(self, row: Row, known: Ingredients) -> Bool {
+  if states_a_need(row, known) {
+    any need in @listed { need.is_read_from(row, known) }
+  } else {
+    is_reported(row.line, @unread)
+  }
+}
+
+const columns: [Str] = ["ingredient", "need"]
+
 pub fn Needs.parse(text: Str, known: Ingredients) -> Needs {
+  // Each row is listed as it was written or else reported. None is made up or counted twice.
+  claim if Sheet.parse(text, columns) returns sheet {
+    succeeds
+      and every row in sheet.rows { result.accounts_for(row, known) }
+      and every need in result.listed { need.is_from_one_of(sheet.rows, known) }
+      and result.listed.size + result.unread.size == sheet.rows.size
+  }
+
+  rows = Sheet.parse(text, required: columns).rows
   var needs = Needs {}
-  for row in Sheet.parse(text, required: ["ingredient", "need"]).rows {
+  for index, row in rows {
+    invariant every done in rows[..index] { needs.accounts_for(done, known) }
+    invariant every listed in needs.listed { listed.is_from_one_of(rows, known) }
+    invariant needs.listed.size + needs.unread.size == index
+
     need = read_need(row, known) catch e {
       needs.unread.push(Problem { line: row.line, reason: "{e}" })
       continue
@@ -25,6 +73,9 @@ pub fn Needs.parse(text: Str, known: Ingredients) -> Needs {
 }
 
 fn read_need(row: Row, known: Ingredients) -> Need {
+  claim succeeds == states_a_need(row, known)
+  claim if succeeds { result.is_read_from(row, known) }
+
   ingredient = known.named_in(row)
   cell = row.text("need")
   measure = Measure.parse(cell) catch e { fail bad_need(cell, e.message) }

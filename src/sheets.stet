@@ -15,6 +15,10 @@ pub CellError is Shown {
 // Why a row was left out.
 pub data Problem { line: Size, reason: Text }
 
+pub spec fn is_reported(line: Int, problems: [Problem]) -> Bool {
+  any problem in problems { problem.line == line }
+}
+
 pub type Row { pub readonly line: Size, cells: Map<Text, Text> }
 
 pub data Sheet { columns: List<Text>, rows: List<Row> }
@@ -44,6 +48,9 @@ fn parse_csv(text: Str) -> Sheet {
 
   Sheet { columns: reader.names, rows }
 }
+
+// Returns none for an empty cell or a missing column.
+pub spec fn Row.cell(self, column: Str) -> Text? { @cells.get(column) }
 
 pub fn Row.text(self, column: Str) -> Text {
   @cells.get(column) else fail CellError { column, reason: "can't be empty" }
