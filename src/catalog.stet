@@ -2,14 +2,49 @@
 import ./contents
 import ./ingredients { Ingredient, Ingredients }
 import ./offers { Offer, Quote }
-import ./sheets { Problem, Sheet }
+import ./sheets { Problem, Row, Sheet, is_reported }
 import ./units { Dimension }
 
 pub type Catalog { by_ingredient: Map<Text, List<Offer>>, pub readonly unread: List<Problem> }
 
+pub spec fn Catalog.offers_of(self, ingredient: Ingredient) -> [Offer] {
+  @by_ingredient.get(ingredient.name) else []
+}
+
+// True if the row is filed, as it was written, under the ingredient that it names.
+pub spec fn Catalog.has_filed(self, row: Row, known: Ingredients) -> Bool {
+  is_filed(row, @by_ingredient, known)
+}
+
+spec fn is_filed(row: Row, by_ingredient: Map<Text, List<Offer>>, known: Ingredients) -> Bool {
+  row.cell("ingredient") is some(name)
+    and known.find(name) is some(ingredient)
+    and by_ingredient.get(ingredient.name) is some(filed)
+    and any offer in filed { offer.is_read_from(row) }
+}
+
+pub const columns: [Str] = ["ingredient", "supplier", "pack", "price"]
+
 pub fn Catalog.parse(text: Str, known: Ingredients) -> Catalog {
+  // Each row is filed or reported. None is made up or counted twice.
+  claim if Sheet.parse(text, columns) returns sheet {
+    succeeds
+      and every row in sheet.rows {
+        result.has_filed(row, known) or is_reported(row.line, result.unread)
+      }
+      and result.by_ingredient.values().sum(filed => filed.size) + result.unread.size
+        == sheet.rows.size
+  }
+
+  rows = Sheet.parse(text, required: columns).rows
   var by_ingredient = Map<Text, List<Offer>>(), unread = List<Problem>()
-  for row in Sheet.parse(text, required: ["ingredient", "supplier", "pack", "price"]).rows {
+  for index, row in rows {
+    invariant every done in rows[..index] {
+      is_filed(done, by_ingredient, known) or is_reported(done.line, unread)
+    }
+
+    invariant by_ingredient.values().sum(filed => filed.size) + unread.size == index
+
     (ingredient, offer) = (known.named_in(row), Offer.from_row(row)) catch e {
       unread.push(Problem { line: row.line, reason: "{e}" })
       continue

@@ -44,7 +44,7 @@ pub fn CheckedPack.read(code: Str) -> CheckedPack {
   CheckedPack { pack, house_code }
 }
 
-fn reads_as(code: Str, pack: Pack) -> Bool {
+pub fn reads_as(code: Str, pack: Pack) -> Bool {
   (packs.parse(code) == pack) catch _ { false }
 }
 

@@ -10,7 +10,19 @@ pub type Price = Money where it > 0
 // `line` is its place in the sheet, and `price` is for one case.
 pub data Offer { line: Size, supplier: Text, code: CheckedPack, price: Price }
 
+pub spec fn Offer.is_read_from(self, row: Row) -> Bool {
+  opaque
+  @line == row.line
+    and row.cell("supplier") == @supplier
+    and row.cell("pack") is some(code)
+    and checked.reads_as(code, @code.pack)
+    and row.cell("price") is some(price)
+    and Money.read(price) == @price
+}
+
 pub fn Offer.from_row(row: Row) -> Offer {
+  claim if succeeds { result.is_read_from(row) }
+
   cell = row.text("pack")
   code = CheckedPack.read(cell) catch e {
     fail CellError { column: "pack", reason: "\"{cell}\": {e}" }
