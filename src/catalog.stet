@@ -1,7 +1,8 @@
 // The sheet of offers, sorted out by ingredient. Each offer that's left out gets a Problem.
 import ./contents
 import ./ingredients { Ingredient, Ingredients }
-import ./offers { Offer, Quote }
+import ./meaning { can_measure }
+import ./offers { Offer, Quote, is_quoted }
 import ./sheets { Problem, Row, Sheet, is_reported }
 import ./units { Dimension }
 
@@ -56,6 +57,21 @@ pub fn Catalog.parse(text: Str, known: Ingredients) -> Catalog {
   Catalog { by_ingredient, unread }
 }
 
+// An offer may be left out only if it can't be measured.
+pub spec fn is_quoted_or_reported(
+  offer: Offer,
+  ingredient: Ingredient,
+  wanted: Dimension,
+  quotes: [Quote],
+  left_out: [Problem],
+) -> Bool {
+  if can_measure(offer.code.pack, ingredient.details, wanted) {
+    is_quoted(offer, quotes)
+  } else {
+    is_reported(offer.line, left_out)
+  }
+}
+
 // Measures each of an ingredient's offers in one dimension, so that they can be compared.
 pub fn Catalog.quotes(
   self,
@@ -67,9 +83,28 @@ pub fn Catalog.quotes(
   claim result.size + left_out.size - old left_out.size
     == (@by_ingredient.get(ingredient.name)?.size else 0)
 
+  claim (old left_out).is_prefix_of(left_out)
+  claim every offer in @offers_of(ingredient) {
+    is_quoted_or_reported(offer, ingredient, wanted, result, left_out)
+  }
+
+  // Every quote is for this ingredient, and in this dimension.
+  claim every quote in result {
+    @offers_of(ingredient).has(quote.offer) and quote.is_measured_in(wanted, ingredient.details)
+  }
+
   offered = @by_ingredient.get(ingredient.name) else return []
   var quotes = List<Quote>()
-  for offer in offered {
+  for index, offer in offered {
+    invariant (old left_out).is_prefix_of(left_out)
+    invariant every done in offered[..index] {
+      is_quoted_or_reported(done, ingredient, wanted, quotes, left_out)
+    }
+
+    invariant every quote in quotes {
+      offered.has(quote.offer) and quote.is_measured_in(wanted, ingredient.details)
+    }
+
     usable = contents.usable(offer.code.pack, ingredient.details, wanted) catch e {
       left_out.push(Problem { line: offer.line, reason: "pack: \"{offer.code.house_code}\": {e}" })
       continue

@@ -1,8 +1,11 @@
 // Suppliers' offers, and their ranking.
 import ./checked { CheckedPack }
+import ./details { Details }
+import ./meaning { can_measure, usable_at }
 import ./ranges { Range }
 import ./ratios { Ratio }
 import ./sheets { CellError, Row }
+import ./units { Dimension }
 
 pub type Money = Decimal(2)
 pub type Price = Money where it > 0
@@ -35,6 +38,16 @@ pub fn Offer.from_row(row: Row) -> Offer {
 
 // An offer with the usable amount in one case, in the dimension that it's being compared in.
 pub data Quote { offer: Offer, usable: Range }
+
+pub spec fn Quote.is_measured_in(self, wanted: Dimension, known: Details) -> Bool {
+  can_measure(@offer.code.pack, known, wanted)
+    and @usable.at(:low) == usable_at(:low, @offer.code.pack, known, wanted)
+    and @usable.at(:high) == usable_at(:high, @offer.code.pack, known, wanted)
+}
+
+pub spec fn is_quoted(offer: Offer, quotes: [Quote]) -> Bool {
+  any quote in quotes { quote.offer == offer }
+}
 
 // The price of one usable base unit. Its high end is for a case that comes in light.
 pub fn Quote.unit_price(self) -> Range {
