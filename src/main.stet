@@ -8,6 +8,7 @@ import ./details { Details }
 import ./ingredients { Ingredients }
 import ./needs { Needs }
 import ./offers { RankBy }
+import ./plans { Plan }
 import ./reports { Report }
 import ./sheets { SheetError }
 
@@ -57,7 +58,8 @@ fn run(command: Command) -> Report {
     :order(ingredients_file, offers_file, needs_file) => {
       known = load(ingredients_file, Ingredients.parse)
       offered = load(offers_file, text => Catalog.parse(text, known))
-      reports.order(load(needs_file, text => Needs.parse(text, known)), offered)
+      needed = load(needs_file, text => Needs.parse(text, known))
+      reports.order(Plan.of(needed, offered))
     }
   }
 }

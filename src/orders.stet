@@ -7,7 +7,7 @@ import ./ratios { Ratio }
 pub data Order { quote: Quote, cases: Nat, cents: Nat }
 
 // True if this many cases, each holding `per_case`, hold at least `need`.
-spec fn covers(cases: Int, per_case: Ratio, need: Ratio) -> Bool {
+pub spec fn covers(cases: Int, per_case: Ratio, need: Ratio) -> Bool {
   cases * (per_case.top.value() * need.bottom.value()) >= need.top.value() * per_case.bottom.value()
 }
 
@@ -61,9 +61,14 @@ pub fn cheapest(quotes: [Quote], need: Ratio) -> Order? {
   best
 }
 
+// Any number of cases. An `every` over Int would stop at 64 bits, and an order needn't.
+pub spec data Cases { count: Int }
+
 spec fn costs_at_least(quote: Quote, need: Ratio, cents: Int) -> Bool {
-  every cases: Int {
-    if covers(cases, quote.usable.low, need) { cases * quote.offer.price.units >= cents }
+  every cases: Cases {
+    if covers(cases.count, quote.usable.low, need) {
+      cases.count * quote.offer.price.units >= cents
+    }
   }
 }
 

@@ -1,15 +1,13 @@
 // What each command prints.
-import big { Nat }
 import unicode
 import ./catalog { Catalog }
 import ./checked { CheckedPack }
 import ./contents { Contents }
 import ./details { Details }
 import ./ingredients { Ingredients }
-import ./needs { Needs }
 import ./offers { Quote, RankBy }
-import ./orders
 import ./packs
+import ./plans { Plan }
 import ./ranges { Range }
 import ./ratios { Ratio }
 import ./sheets { Problem }
@@ -87,25 +85,12 @@ fn price_per(quote: Quote, unit: Unit) -> Text {
   "{quote.unit_price().written(end => end.times(unit_size).to_fixed(4))}/{unit.name}"
 }
 
-pub fn order(needs: Needs, offered: Catalog) -> Report {
+pub fn order(plan: Plan) -> Report {
   var rows: List<List<Text>> = [
     ["ingredient", "need", "supplier", "pack", "cases", "usable", "cost"],
   ]
-  var left_out = copy offered.unread, unmet = copy needs.unread, total_cents = Nat.zero()
-  for need in needs.listed {
-    // Offers are measured in the need's own dimension. Going by way of the ingredient's could widen
-    // a range twice, or ask for a density that isn't needed.
-    quotes = offered.quotes(need.ingredient, need.quantity.dimension, edit left_out)
-    best = orders.cheapest(quotes, need.quantity.amount.high) else {
-      unmet.push(Problem {
-        line: need.line,
-        reason: "no offer of {need.ingredient.name} can be used",
-      })
-
-      continue
-    }
-
-    total_cents = total_cents.add(best.cents)
+  for purchase in plan.purchases {
+    (need, best) = (purchase.need, purchase.order)
     rows.push([
       need.ingredient.name,
       in_unit(need.quantity.amount, need.unit),
@@ -117,10 +102,10 @@ pub fn order(needs: Needs, offered: Catalog) -> Report {
     ])
   }
 
-  rows.push(["total", "", "", "", "", "", ratios.with_point(total_cents, 2)])
+  rows.push(["total", "", "", "", "", "", ratios.with_point(plan.total_cents(), 2)])
   Report {
     output: unicode.format_table(rows, [:left, :left, :left, :left, :right, :left, :right]),
-    problems: problem_lines("offers", left_out) + problem_lines("needs", unmet),
+    problems: problem_lines("offers", plan.left_out) + problem_lines("needs", plan.unmet),
   }
 }
 

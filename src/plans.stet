@@ -1,0 +1,104 @@
+// Decides what to order for each need.
+import big { Nat }
+import ./catalog { Catalog }
+import ./fractions { whole }
+import ./meaning { can_measure, usable_at }
+import ./needs { Need, Needs }
+import ./offers { Offer, Quote }
+import ./orders { Cases, Order }
+import ./sheets { Problem, is_reported }
+
+// True if this many cases hold the most that's needed, even if each holds the least that its label
+// allows. It goes by the pack and the ingredient, and not by an amount that the code worked out.
+spec fn is_enough(cases: Int, offer: Offer, need: Need) -> Bool {
+  opaque
+  (pack, known, wanted) = (offer.code.pack, need.ingredient.details, need.quantity.dimension)
+  can_measure(pack, known, wanted)
+    and need.quantity.amount.at(:high)
+      .at_most(usable_at(:low, pack, known, wanted).times(whole(cases)))
+}
+
+spec fn can_supply(offer: Offer, need: Need) -> Bool {
+  can_measure(offer.code.pack, need.ingredient.details, need.quantity.dimension)
+}
+
+pub type Purchase { pub readonly need: Need, pub readonly order: Order }
+  // The kitchen doesn't run short, and pays for no spare case.
+  claim is_enough(@order.cases.value(), @order.quote.offer, @need)
+  claim not is_enough(@order.cases.value() - 1, @order.quote.offer, @need)
+  claim @order.cents.value() == @order.cases.value() * @order.quote.offer.price.units
+
+// True if it's from one of these offers, and none of them covers the need for less.
+spec fn Purchase.is_best_of(self, offered: [Offer]) -> Bool {
+  opaque
+  offered.has(@order.quote.offer)
+    and every offer in offered { costs_at_least(offer, @need, @order.cents.value()) }
+}
+
+spec fn costs_at_least(offer: Offer, need: Need, cents: Int) -> Bool {
+  every cases: Cases {
+    if is_enough(cases.count, offer, need) { cases.count * offer.price.units >= cents }
+  }
+}
+
+fn Purchase.of(need: Need, offered: Catalog, edit left_out: List<Problem>) -> Purchase? {
+  spec choices = offered.offers_of(need.ingredient)
+  claim (result is none) == every offer in choices { not can_supply(offer, need) }
+  claim if result is some(purchase) { purchase.need == need and purchase.is_best_of(choices) }
+  claim (old left_out).is_prefix_of(left_out)
+  claim every offer in choices { can_supply(offer, need) or is_reported(offer.line, left_out) }
+
+  // Offers are measured in the need's own dimension. Going by way of the ingredient's could widen
+  // a range twice, or ask for a density that isn't needed.
+  quotes = offered.quotes(need.ingredient, need.quantity.dimension, edit left_out)
+  order = try orders.cheapest(quotes, need.quantity.amount.high)
+  proof quote_speaks_for_label(order.cases.value(), order.quote, need)
+  proof quote_speaks_for_label(order.cases.value() - 1, order.quote, need)
+  prove every quote in quotes { costs_at_least(quote.offer, need, order.cents.value()) } by {
+    prove every cases: Cases {
+      if is_enough(cases.count, quote.offer, need) {
+        cases.count * quote.offer.price.units >= order.cents.value()
+      }
+    } by {
+      quote_speaks_for_label(cases.count, quote, need)
+    }
+  }
+
+  Purchase { need, order }
+}
+
+proof fn quote_speaks_for_label(cases: Int, quote: Quote, need: Need) {
+  require quote.is_measured_in(need.quantity.dimension, need.ingredient.details)
+
+  claim is_enough(cases, quote.offer, need)
+    == orders.covers(cases, quote.usable.low, need.quantity.amount.high)
+}
+
+// `left_out` is about the sheet of offers, and `unmet` is about the sheet of needs.
+pub data Plan { purchases: List<Purchase>, left_out: List<Problem>, unmet: List<Problem> }
+
+pub fn Plan.of(needs: Needs, offered: Catalog) -> Plan {
+  var plan = Plan { purchases: [], left_out: offered.unread, unmet: needs.unread }
+  for need in needs.listed {
+    purchase = Purchase.of(need, offered, edit plan.left_out) else {
+      plan.unmet.push(Problem {
+        line: need.line,
+        reason: "no offer of {need.ingredient.name} can be used",
+      })
+
+      continue
+    }
+
+    plan.purchases.push(purchase)
+  }
+
+  plan
+}
+
+pub fn Plan.total_cents(self) -> Nat {
+  claim result.value() == @purchases.sum(purchase => purchase.order.cents.value())
+
+  var total = Nat.zero()
+  for purchase in @purchases { total = total.add(purchase.order.cents) }
+  total
+}
