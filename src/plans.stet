@@ -41,12 +41,18 @@ spec fn costs_at_least(offer: Offer, need: Need, cents: Int) -> Bool {
   }
 }
 
+spec fn misfits_are_reported(need: Need, offered: Catalog, left_out: [Problem]) -> Bool {
+  every offer in offered.offers_of(need.ingredient) {
+    can_supply(offer, need) or is_reported(offer.line, left_out)
+  }
+}
+
 fn Purchase.of(need: Need, offered: Catalog, edit left_out: List<Problem>) -> Purchase? {
   spec choices = offered.offers_of(need.ingredient)
   claim (result is none) == every offer in choices { not can_supply(offer, need) }
   claim if result is some(purchase) { purchase.need == need and purchase.is_best_of(choices) }
   claim (old left_out).is_prefix_of(left_out)
-  claim every offer in choices { can_supply(offer, need) or is_reported(offer.line, left_out) }
+  claim misfits_are_reported(need, offered, left_out)
 
   // Offers are measured in the need's own dimension. Going by way of the ingredient's could widen
   // a range twice, or ask for a density that isn't needed.
@@ -77,9 +83,34 @@ proof fn quote_speaks_for_label(cases: Int, quote: Quote, need: Need) {
 // `left_out` is about the sheet of offers, and `unmet` is about the sheet of needs.
 pub data Plan { purchases: List<Purchase>, left_out: List<Problem>, unmet: List<Problem> }
 
+// True if the need is bought at the best price, or else reported because no offer can supply it.
+spec fn Plan.answers(self, need: Need, offered: Catalog) -> Bool {
+  choices = offered.offers_of(need.ingredient)
+  if every offer in choices { not can_supply(offer, need) } {
+    is_reported(need.line, @unmet)
+  } else {
+    any purchase in @purchases { purchase.need == need and purchase.is_best_of(choices) }
+  }
+}
+
 pub fn Plan.of(needs: Needs, offered: Catalog) -> Plan {
+  claim every need in needs.listed { result.answers(need, offered) }
+  claim every need in needs.listed { misfits_are_reported(need, offered, result.left_out) }
+
+  // Nothing is bought twice, and the rows that couldn't be read are still reported.
+  claim result.purchases.size + result.unmet.size == needs.listed.size + needs.unread.size
+  claim offered.unread.is_prefix_of(result.left_out) and needs.unread.is_prefix_of(result.unmet)
+
   var plan = Plan { purchases: [], left_out: offered.unread, unmet: needs.unread }
-  for need in needs.listed {
+  for index, need in needs.listed {
+    invariant every done in needs.listed[..index] { plan.answers(done, offered) }
+    invariant every done in needs.listed[..index] {
+      misfits_are_reported(done, offered, plan.left_out)
+    }
+
+    invariant plan.purchases.size + plan.unmet.size == index + needs.unread.size
+    invariant offered.unread.is_prefix_of(plan.left_out) and needs.unread.is_prefix_of(plan.unmet)
+
     purchase = Purchase.of(need, offered, edit plan.left_out) else {
       plan.unmet.push(Problem {
         line: need.line,
