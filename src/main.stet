@@ -9,6 +9,7 @@ import ./ingredients { Ingredients }
 import ./needs { Needs }
 import ./offers { RankBy }
 import ./plans { Plan }
+import ./rankings { Rankings }
 import ./reports { Report }
 import ./sheets { SheetError }
 
@@ -53,7 +54,7 @@ fn run(command: Command) -> Report {
     :rank(ingredients_file, offers_file, ranking) => {
       known = load(ingredients_file, Ingredients.parse)
       offered = load(offers_file, text => Catalog.parse(text, known))
-      reports.rank(known, offered, ranking.by)
+      reports.rank(Rankings.of(known, offered, ranking.by))
     }
     :order(ingredients_file, offers_file, needs_file) => {
       known = load(ingredients_file, Ingredients.parse)

@@ -58,18 +58,21 @@ pub type RankBy =
   | price     // the lowest price for a usable unit
   | quantity  // the most that's usable in a case
 
+// True if no offer is below a worse one. A comparison returns unless memory runs out.
+pub spec fn is_ranked(quotes: [Quote], by: RankBy) -> Bool {
+  can_compare = every a in quotes {
+    every b in quotes { a.beats(b, by) returns _ }
+  }
+
+  not can_compare or every later in 0..quotes.size {
+    every earlier in 0..later { not is_better_buy(quotes[later], quotes[earlier], by) }
+  }
+}
+
 // Puts the best first, judging each case at its low end. Ties keep their order.
 pub fn rank(edit quotes: List<Quote>, by: RankBy) {
   claim is_permutation(quotes, old quotes)
-
-  // No offer is below a worse one. A comparison returns unless memory runs out.
-  claim if every a in old quotes {
-    every b in old quotes { a.beats(b, by) returns _ }
-  } {
-    every later in 0..quotes.size {
-      every earlier in 0..later { not is_better_buy(quotes[later], quotes[earlier], by) }
-    }
-  }
+  claim is_ranked(quotes, by)
 
   prove every a in quotes {
     every b in quotes {

@@ -1,14 +1,13 @@
 // What each command prints.
 import unicode
-import ./catalog { Catalog }
 import ./checked { CheckedPack }
 import ./contents { Contents }
 import ./details { Details }
-import ./ingredients { Ingredients }
-import ./offers { Quote, RankBy }
+import ./offers { Quote }
 import ./packs
 import ./plans { Plan }
 import ./ranges { Range }
+import ./rankings { Rankings }
 import ./ratios { Ratio }
 import ./sheets { Problem }
 import ./units { Unit }
@@ -53,15 +52,13 @@ fn nesting(counts: [packs.Count]) -> Text {
   outer.join("") + items.with_noun("item", "items")
 }
 
-pub fn rank(known: Ingredients, offered: Catalog, by: RankBy) -> Report {
+pub fn rank(rankings: Rankings) -> Report {
   var rows: List<List<Text>> = [
     ["ingredient", "rank", "supplier", "pack", "price", "usable", "usable price"],
   ]
-  var left_out = copy offered.unread
-  for ingredient in known.all() {
-    var quotes = offered.quotes(ingredient, ingredient.unit.dimension, edit left_out)
-    offers.rank(edit quotes, by)
-    for index, quote in quotes {
+  for list in rankings.lists {
+    ingredient = list.ingredient
+    for index, quote in list.quotes {
       rows.push([
         ingredient.name,
         "{index + 1}",
@@ -76,7 +73,7 @@ pub fn rank(known: Ingredients, offered: Catalog, by: RankBy) -> Report {
 
   Report {
     output: unicode.format_table(rows, [:left, :right, :left, :left, :right]),
-    problems: problem_lines("offers", left_out),
+    problems: problem_lines("offers", rankings.left_out),
   }
 }
 

@@ -1,0 +1,74 @@
+// Ranks the offers of every ingredient.
+import ./catalog { Catalog, is_quoted_or_reported }
+import ./ingredients { Ingredient, Ingredients }
+import ./offers { Quote, RankBy }
+import ./sheets { Problem, Row, is_reported }
+
+pub data Ranked { ingredient: Ingredient, quotes: List<Quote> }
+
+// True if each of the ingredient's offers is here, or is reported because it can't be measured.
+spec fn Ranked.is_complete(self, offered: Catalog, left_out: [Problem]) -> Bool {
+  every offer in offered.offers_of(@ingredient) {
+    is_quoted_or_reported(offer, @ingredient, @ingredient.unit.dimension, @quotes, left_out)
+  }
+}
+
+// True if the quotes are in order, by amounts that their labels give in the ingredient's dimension.
+spec fn Ranked.is_fair(self, by: RankBy) -> Bool {
+  opaque
+  offers.is_ranked(@quotes, by) and every quote in @quotes {
+    quote.is_measured_in(@ingredient.unit.dimension, @ingredient.details)
+  }
+}
+
+fn Ranked.of(
+  ingredient: Ingredient,
+  offered: Catalog,
+  by: RankBy,
+  edit left_out: List<Problem>,
+) -> Ranked {
+  claim result.ingredient == ingredient
+  claim result.is_complete(offered, left_out)
+  claim result.is_fair(by)
+  claim (old left_out).is_prefix_of(left_out)
+
+  var quotes = offered.quotes(ingredient, ingredient.unit.dimension, edit left_out)
+  offers.rank(edit quotes, by)
+  Ranked { ingredient, quotes }
+}
+
+pub data Rankings { lists: List<Ranked>, left_out: List<Problem> }
+
+spec fn Rankings.is_complete(self, known: Ingredients, offered: Catalog) -> Bool {
+  @lists.map(list => list.ingredient) == known.all()
+    and offered.unread.is_prefix_of(@left_out)
+    and every list in @lists { list.is_complete(offered, @left_out) }
+}
+
+pub fn Rankings.of(known: Ingredients, offered: Catalog, by: RankBy) -> Rankings {
+  claim result.is_complete(known, offered)
+  claim every list in result.lists { list.is_fair(by) }
+
+  all = known.all()
+  var lists = List<Ranked>(), left_out = copy offered.unread
+  for index, ingredient in all {
+    invariant lists.map(list => list.ingredient) == all[..index]
+    invariant offered.unread.is_prefix_of(left_out)
+    invariant every list in lists { list.is_complete(offered, left_out) and list.is_fair(by) }
+
+    lists.push(Ranked.of(ingredient, offered, by, edit left_out))
+  }
+
+  Rankings { lists, left_out }
+}
+
+// This joins the claims of Catalog.parse and Rankings.of, so that no row is lost between them.
+pub proof fn no_row_drops_out(row: Row, known: Ingredients, offered: Catalog, rankings: Rankings) {
+  require offered.has_filed(row, known) or is_reported(row.line, offered.unread)
+  require rankings.is_complete(known, offered)
+
+  claim is_reported(row.line, rankings.left_out) or any list in rankings.lists {
+    known.is_named_in(row, list.ingredient)
+      and any quote in list.quotes { quote.offer.is_read_from(row) }
+  }
+}
