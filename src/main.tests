@@ -137,6 +137,36 @@ test "order reports each need that it can't cover" with scenarios {
   })
 }
 
+test "order reports the offers that it can't read, even if it covers every need" with scenarios {
+  stderr = """
+    packs: offers, line 2: price: can't be empty
+    packs: offers, line 5: price: can't be empty
+
+    """
+  with_tool(() => {
+    write_file(
+      "offers",
+      "ingredient,supplier,pack,price\ncream,A,1l,\n\n,,,\ncream,A,1l,\ncream,B,1l,5",
+    )
+    write_file("needs", "ingredient,need\ncream,2l")
+    ran = run_command("order ingredients offers needs")
+    expect ran.exit_code == 1 and ran.stderr == stderr
+    expect ran.stdout.lines()[1] == "cream       2 l   B         1l        2  2 l     10.00"
+  })
+}
+
+test "a broken row stops the command, and doesn't hide the rows below it" with scenarios {
+  (file, sheet) = each(
+    ("offers", "ingredient,supplier,pack,price\ncream,A,1,5l,9\ncream,B,1l,5"),
+    ("needs", "ingredient,need\ncream,1,5l\ncream,2l"),
+  )
+  stderr = "packs: {file}: a row has a different number of cells than the header, on line 2\n"
+  with_tool(() => {
+    write_file(file, sheet)
+    expect run_command("order ingredients offers needs") == CommandResult { exit_code: 2, stderr }
+  })
+}
+
 test "a reader that goes away ends the tool with 141" with scenarios {
   with_tool(() => {
     process = start_command("read 5kg")

@@ -16,9 +16,15 @@ import ./units { Unit }
 pub data Report { output: Text = "", problems: List<Text> = [] }
 
 fn problem_lines(sheet: Str, take problems: List<Problem>) -> List<Text> {
+  claim every problem in old problems { result.has(problem_line(sheet, problem)) }
+
   problems.sort_by(problem => (problem.line, problem.reason[..]))
   problems.dedup()  // Two needs for one ingredient meet the same bad offers.
-  problems.map(problem => "{sheet}, line {problem.line}: {problem.reason}")
+  problems.map(problem => problem_line(sheet, problem))
+}
+
+fn problem_line(sheet: Str, problem: Problem) -> Text {
+  "{sheet}, line {problem.line}: {problem.reason}"
 }
 
 pub fn read(codes: [Text], known: Details) -> Report {
@@ -53,6 +59,8 @@ fn nesting(counts: [packs.Count]) -> Text {
 }
 
 pub fn rank(rankings: Rankings) -> Report {
+  claim every problem in rankings.left_out { result.problems.has(problem_line("offers", problem)) }
+
   var rows: List<List<Text>> = [
     ["ingredient", "rank", "supplier", "pack", "price", "usable", "usable price"],
   ]
@@ -83,6 +91,9 @@ fn price_per(quote: Quote, unit: Unit) -> Text {
 }
 
 pub fn order(plan: Plan) -> Report {
+  claim every problem in plan.left_out { result.problems.has(problem_line("offers", problem)) }
+  claim every problem in plan.unmet { result.problems.has(problem_line("needs", problem)) }
+
   var rows: List<List<Text>> = [
     ["ingredient", "need", "supplier", "pack", "cases", "usable", "cost"],
   ]
