@@ -26,5 +26,5 @@
 - Tied offers keep the order of their sheet, and an order takes the first of them.
 - A need has to name its unit, since `bare_unit` is only for pack codes. A need that's a range is covered to its high end.
 - Each row of needs is ordered by itself, from a single offer, even if two rows name one ingredient. The total leaves out needs that were reported.
-- Ingredient names and headings match in any case. A name that's listed twice, an unknown column or a bad cell in the sheet of ingredients stops the command. The other sheets may have extra columns.
+- Ingredient names and headings match in any case. A name that's listed twice, an unknown column, a cell with no heading or a bad cell in the sheet of ingredients stops the command. The other sheets may have extra columns.
 - Amounts are printed to at most 3 places and unit prices to 4, rounded to the nearest. Ranks and orders use the exact values.

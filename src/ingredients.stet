@@ -27,6 +27,10 @@ pub fn Ingredients.parse(text: Str) -> Ingredients {
 
   var by_key = Map<Text, Ingredient>()
   for row in sheet.rows {
+    if row.cell("") is some(cell) {
+      fail SheetError { message: "line {row.line}: \"{cell}\" is in a column that has no heading" }
+    }
+
     ingredient = read_ingredient(row) catch e {
       fail SheetError { message: "line {row.line}: {e}" }
     }

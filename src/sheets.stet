@@ -50,7 +50,7 @@ fn parse_csv(text: Str) -> Sheet {
 }
 
 // Returns none for an empty cell or a missing column.
-pub spec fn Row.cell(self, column: Str) -> Text? { @cells.get(column) }
+pub fn Row.cell(self, column: Str) -> Text? { @cells.get(column) }
 
 pub fn Row.text(self, column: Str) -> Text {
   @cells.get(column) else fail CellError { column, reason: "can't be empty" }
