@@ -32,6 +32,23 @@ pub fn CheckedPack.read(code: Str) -> CheckedPack {
     packs.parse(result.house_code).counts == packs.parse(code).counts
   }
 
+  // The rewrite really is the old formatter's, and the old parser agreed about both codes.
+  claim if succeeds {
+    last OldReader.format returned rewritten and rewritten == result.house_code
+  }
+
+  claim if succeeds {
+    any OldReader.parse(asked) returned answer {
+      asked == code and answer == to_old_pack(result.pack)
+    }
+  }
+
+  claim if succeeds {
+    any OldReader.parse(asked) returned answer {
+      asked == result.house_code and answer == to_old_pack(result.pack)
+    }
+  }
+
   pack = packs.parse(code) catch problem { fail CodeError.syntax(problem) }
   old_pack = to_old_pack(pack)
   if not old_parser_reads_as(code, old_pack) { fail CodeError.old_parser_differs }

@@ -1,5 +1,7 @@
 // These tests call the real Python, except where `answer_next` stands in for a fault in it.
 
+import glue
+
 test "a code is rewritten in the house style" {
   expect CheckedPack.read("4 X 6 / 400.0 G").house_code == "4/6x400g"
 }
@@ -53,4 +55,14 @@ test "a rewrite that the old parser reads differently is refused" {
   OldReader.parse.answer_next(to_old_pack(packs.parse("4/6x400g")))
   OldReader.parse.answer_next(to_old_pack(packs.parse("6x400g")))
   expect CheckedPack.read("4x6x400g") fails :changed_by_rewriting(_)
+}
+
+test "a code is refused if the old parser raises an exception" {
+  OldReader.parse.answer_next(glue.LibraryError { message: "ValueError" })
+  expect CheckedPack.read("4/6x400g") fails :old_parser_differs
+}
+
+test "a code is refused if the old formatter raises an exception" {
+  OldReader.format.answer_next(glue.LibraryError { message: "ValueError" })
+  expect CheckedPack.read("4/6x400g") fails :old_formatter_fails
 }
