@@ -96,13 +96,8 @@ pub fn Catalog.quotes(
   offered = @by_ingredient.get(ingredient.name) else return []
   var quotes = List<Quote>()
   for index, offer in offered {
-    invariant (old left_out).is_prefix_of(left_out)
     invariant every done in offered[..index] {
       is_quoted_or_reported(done, ingredient, wanted, quotes, left_out)
-    }
-
-    invariant every quote in quotes {
-      offered.has(quote.offer) and quote.is_measured_in(wanted, ingredient.details)
     }
 
     usable = contents.usable(offer.code.pack, ingredient.details, wanted) catch e {

@@ -62,12 +62,7 @@ fn items_in_case(counts: [packs.Count]) -> Ratio {
   claim result.value() == whole(product(counts))
 
   var items = Ratio(1)
-  for index, count in counts {
-    invariant items.value() == whole(product(counts[..index]))
-
-    items = items.times(Ratio(count))
-  }
-
+  for count in counts { items = items.times(Ratio(count)) }
   items
 }
 

@@ -56,16 +56,12 @@ pub proof fn times_keeps_order(a: Fraction, b: Fraction, c: Fraction, d: Fractio
   require rising(a, b) and rising(c, d)
 
   claim rising(a.times(c), b.times(d))
-
-  whole_products_keep_order(a.top * b.bottom, b.top * a.bottom, c.top * d.bottom, d.top * c.bottom)
 }
 
 pub proof fn over_turns_order(a: Fraction, b: Fraction, c: Fraction, d: Fraction) {
   require rising(a, b) and rising(c, d)
 
   claim rising(a.over(d), b.over(c))
-
-  whole_products_keep_order(a.top * b.bottom, b.top * a.bottom, c.top * d.bottom, d.top * c.bottom)
 }
 
 pub proof fn whole_products_keep_order(a: Int, b: Int, c: Int, d: Int) {

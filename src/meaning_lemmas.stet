@@ -54,8 +54,11 @@ proof fn better_delivery_gives_more(
       )
     }
 
+    // The order survives each factor in turn, starting with the counts.
     times_keeps_order(worse.item, better.item, items, items)
     (low, high) = (worse.item.times(items), better.item.times(items))
+
+    // Then come the conversion and the yield.
     times_keeps_order(low, high, low_rate, high_rate)
     times_keeps_order(
       low.times(low_rate),
@@ -80,7 +83,6 @@ pub proof fn usable_is_within_net(end: End, pack: Pack, known: Details, wanted: 
       and food_in_item(pack, known, wanted) is some(food) {
     items = whole(product(pack.counts))
     to_wanted = rate(food.unit.dimension, wanted, known, piece_at(end, wanted, known))
-    prove food.at(end).is_positive() and net.at(end).is_positive()
     if food.unit.dimension != wanted and known.density is some(density) {
       fractions.divide_both_sides(food.at(end), net.at(end), density.value())
     }

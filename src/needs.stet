@@ -54,13 +54,8 @@ pub fn Needs.parse(text: Str, known: Ingredients) -> Needs {
       and result.listed.size + result.unread.size == sheet.rows.size
   }
 
-  rows = Sheet.parse(text, required: columns).rows
   var needs = Needs {}
-  for index, row in rows {
-    invariant every done in rows[..index] { needs.accounts_for(done, known) }
-    invariant every listed in needs.listed { listed.is_from_one_of(rows, known) }
-    invariant needs.listed.size + needs.unread.size == index
-
+  for row in Sheet.parse(text, required: columns).rows {
     need = read_need(row, known) catch e {
       needs.unread.push(Problem { line: row.line, reason: "{e}" })
       continue

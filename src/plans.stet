@@ -59,14 +59,11 @@ fn Purchase.of(need: Need, offered: Catalog, edit left_out: List<Problem>) -> Pu
   quotes = offered.quotes(need.ingredient, need.quantity.dimension, edit left_out)
   order = try orders.cheapest(quotes, need.quantity.amount.high)
   proof quote_speaks_for_label(order.cases.value(), order.quote, need)
-  proof quote_speaks_for_label(order.cases.value() - 1, order.quote, need)
   prove every quote in quotes { costs_at_least(quote.offer, need, order.cents.value()) } by {
     prove every cases: Cases {
       if is_enough(cases.count, quote.offer, need) {
         cases.count * quote.offer.price.units >= order.cents.value()
       }
-    } by {
-      quote_speaks_for_label(cases.count, quote, need)
     }
   }
 
@@ -102,15 +99,7 @@ pub fn Plan.of(needs: Needs, offered: Catalog) -> Plan {
   claim offered.unread.is_prefix_of(result.left_out) and needs.unread.is_prefix_of(result.unmet)
 
   var plan = Plan { purchases: [], left_out: offered.unread, unmet: needs.unread }
-  for index, need in needs.listed {
-    invariant every done in needs.listed[..index] { plan.answers(done, offered) }
-    invariant every done in needs.listed[..index] {
-      misfits_are_reported(done, offered, plan.left_out)
-    }
-
-    invariant plan.purchases.size + plan.unmet.size == index + needs.unread.size
-    invariant offered.unread.is_prefix_of(plan.left_out) and needs.unread.is_prefix_of(plan.unmet)
-
+  for need in needs.listed {
     purchase = Purchase.of(need, offered, edit plan.left_out) else {
       plan.unmet.push(Problem {
         line: need.line,

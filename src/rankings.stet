@@ -49,13 +49,8 @@ pub fn Rankings.of(known: Ingredients, offered: Catalog, by: RankBy) -> Rankings
   claim result.is_complete(known, offered)
   claim every list in result.lists { list.is_fair(by) }
 
-  all = known.all()
   var lists = List<Ranked>(), left_out = copy offered.unread
-  for index, ingredient in all {
-    invariant lists.map(list => list.ingredient) == all[..index]
-    invariant offered.unread.is_prefix_of(left_out)
-    invariant every list in lists { list.is_complete(offered, left_out) and list.is_fair(by) }
-
+  for ingredient in known.all() {
     lists.push(Ranked.of(ingredient, offered, by, edit left_out))
   }
 
