@@ -3,7 +3,7 @@
 ## Open questions
 - **What is the house shorthand, exactly?** SPEC.md shows only `4/6x400g`. The spellings for ranges (`2x4.5-5.5kg`) and drained weights (`6x400g (dr 240g)`) were chosen here, so compare them with real price lists.
 - **Does "ranks offers by usable quantity" mean by value or by size?** Buyers are comparing prices, so the default is the price of a usable unit. `--by quantity` puts the largest usable case first.
-- **Can a slash be a fraction?** Here it always means nesting. A code that ends in 1/2, 1/3, 2/3, 1/4, 3/4 or 1/8 of a unit is refused, since reading half a gallon as two would leave the kitchen short.
+- **Can a slash be a fraction?** Here it always means nesting. A code that ends in 1/2, 1/3, 2/3, 1/4, 3/4 or 1/8 of a unit is refused, since reading half a gallon as two would leave the kitchen short. Others are taken as nesting, so `3/8lb` is three items of 8 lb.
 - **Do size grades appear in the pack column?** Shrimp graded `16/20ct` would be read as 16 packs of 20 pieces. Can numbers such as `6/#10` are refused.
 - **Are gallons, quarts, pints and fluid ounces US or imperial?** They're US here.
 - **Are variable-weight packs billed by the case or by weight?** Every price here is for one case.
@@ -26,5 +26,6 @@
 - Tied offers keep the order of their sheet, and an order takes the first of them.
 - A need has to name its unit, since `bare_unit` is only for pack codes. A need that's a range is covered to its high end.
 - Each row of needs is ordered by itself, from a single offer, even if two rows name one ingredient. The total leaves out needs that were reported.
+- `order` reports every offer that it can't read, but it only measures the offers of ingredients that are needed.
 - Ingredient names and headings match in any case. A name that's listed twice, an unknown column, a cell with no heading or a bad cell in the sheet of ingredients stops the command. The other sheets may have extra columns.
 - Amounts are printed to at most 3 places and unit prices to 4, rounded to the nearest. Ranks and orders use the exact values.
