@@ -16,3 +16,8 @@ test "offers are measured in the need's dimension, and not in the ingredient's" 
     == ["1 from A", "1 from A", "2 from A"]
   expect planned("cream,A,1kg,1\ncream,B,1l,9", "cream,2l\ncream,3kg") == ["2 from B", "3 from A"]
 }
+
+test "a case of small portions isn't taken for a huge one" {
+  portions = each("40x1/5lb", "60/1/6lb", "24x3/8lb")
+  expect planned("cream,A,{portions},30\ncream,B,10lb,30", "cream,100lb") == ["10 from B"]
+}
