@@ -25,6 +25,23 @@ test "what may be a fraction is refused" {
   expect parse(each("1x2gal", "1/5lb", "1/25lb")).counts == [1]
 }
 
+test "no portion that's written as a fraction is read as nesting" {
+  (top, bottom) = (each(1..8), each(2..=16))
+  is_on_a_measuring_cup = top < bottom and top.gcd(bottom) == 1 and bottom is 2 | 3 | 4 | 8
+  if top == 1 or is_on_a_measuring_cup {
+    (outer, unit) = (each("40x", "40/", "4/10 * "), each("lb", " GAL", ""))
+    expect parse("{outer}{top}/{bottom}{unit}") fails :may_be_fraction
+  }
+}
+
+test "nesting that can't be a fraction is accepted" {
+  (count, size) = (each(1..=16), each(1..=16))
+  expect parse("4/{count}x{size}lb").counts == [4, count]
+  if count >= size or count.gcd(size) > 1 {
+    expect parse("4/{count}/{size}oz").counts == [4, count]
+  }
+}
+
 test "a malformed code is refused, with its reason" {
   expect parse(
     each("", "4/", "x5g", "4//5g", "5.g", "1.2.3g", "5-g", "-5g", "6/#10")
