@@ -3,7 +3,7 @@
 ## Open questions
 - **What is the house shorthand, exactly?** SPEC.md shows only `4/6x400g`. The spellings for ranges (`2x4.5-5.5kg`) and drained weights (`6x400g (dr 240g)`) were chosen here, so compare them with real price lists.
 - **Does "ranks offers by usable quantity" mean by value or by size?** Buyers are comparing prices, so the default is the price of a usable unit. `--by quantity` puts the largest usable case first.
-- **Can a slash be a fraction?** Here it always means nesting. A code that ends in 1/2, 1/3, 2/3, 1/4, 3/4 or 1/8 of a unit is refused, since reading half a gallon as two would leave the kitchen short. Others are taken as nesting, so `3/8lb` is three items of 8 lb.
+- **Can a slash be a fraction?** Here it always means nesting. A code that ends in halves, thirds, quarters or eighths of a unit (`1/2gal`, `3/8lb`) is refused, since reading half a gallon as two would leave the kitchen short. So are 1/2 to 1/16 after another count (`40x1/5lb`). Others are taken as nesting, so `1/5lb` is one item of 5 lb, and `20x2/5lb` is 40 of them.
 - **Do size grades appear in the pack column?** Shrimp graded `16/20ct` would be read as 16 packs of 20 pieces. Can numbers such as `6/#10` are refused.
 - **Are gallons, quarts, pints and fluid ounces US or imperial?** They're US here.
 - **Are variable-weight packs billed by the case or by weight?** Every price here is for one case.

@@ -34,18 +34,15 @@ const letters = ascii_set_where(c => c.is_letter())
 const unit_chars = ascii_set_where(c => c.is_letter() or c is '#' | '.' | ' ')
 
 pub fn parse(code: Str) -> Pack {
-  var input = scan.new(code), counts = List<Count>(), last_level: Level? = none
-  while parse_level(edit input) is some(level) {
-    counts.push(level.count)
-    last_level = level
-  }
+  var input = scan.new(code), levels = List<Level>()
+  while parse_level(edit input) is some(level) { levels.push(level) }
 
   size = parse_measure(edit input)
   drained = parse_drained(edit input)
   if not input.is_at_end() { fail SyntaxError.trailing_text }
-  if last_level is some(level) and may_be_fraction(level, size) { fail SyntaxError.may_be_fraction }
+  if may_be_fraction(levels, size) { fail SyntaxError.may_be_fraction }
 
-  Pack { counts, size, drained }
+  Pack { counts: levels.map(level => level.count), size, drained }
 }
 
 // Reads an amount that stands alone, such as a need of "25kg".
@@ -59,11 +56,27 @@ pub fn Measure.parse(text: Str) -> Measure {
 
 data Level { count: Count, has_slash: Bool }
 
-const kitchen_fractions: List<(Count, Number)> = [(1, 2), (1, 3), (2, 3), (1, 4), (3, 4), (1, 8)]
+const kitchen_fractions: List<(Count, Number)> = [
+  (1, 2),
+  (1, 3),
+  (2, 3),
+  (1, 4),
+  (3, 4),
+  (1, 8),
+  (3, 8),
+  (5, 8),
+  (7, 8),
+]
 
-// Whoever writes 1/2gal may mean half a gallon, and not one jug of two gallons.
-fn may_be_fraction(level: Level, size: Measure) -> Bool {
-  level.has_slash and kitchen_fractions.has((level.count, size.low))
+const max_portions_in_unit: Number = 16  // an ounce, of a pound
+
+// Whoever writes 1/2gal may mean half a gallon, and not one jug of two gallons. And 40x1/5lb
+// may be patties at five to the pound, though 1/5lb by itself is an everyday five-pound bag.
+fn may_be_fraction(levels: [Level], size: Measure) -> Bool {
+  last = levels.last() else return false
+  (top, bottom) = (last.count, size.low)
+  is_portion = top == 1 and 2 <= bottom <= max_portions_in_unit and bottom.round(0, :down) == bottom
+  last.has_slash and (kitchen_fractions.has((top, bottom)) or (levels.size > 1 and is_portion))
 }
 
 // Consumes a count and its separator, or nothing if what comes next has no separator.

@@ -31,7 +31,8 @@ SPELLINGS = {
     "ct": ["ea", "each", "pc", "pcs"],
     "dz": ["doz", "dozen"],
 }
-FRACTIONS = {(1, 2), (1, 3), (2, 3), (1, 4), (3, 4), (1, 8)}
+FRACTIONS = {Fraction(top, bottom).as_integer_ratio() for bottom in (3, 8) for top in range(1, bottom)}
+PORTIONS = {(1, bottom) for bottom in range(2, 17)}
 
 Ingredient = namedtuple("Ingredient", "ingredient unit form bare_unit density piece_weight yield_percent")
 Measure = namedtuple("Measure", "amount unit")
@@ -92,7 +93,8 @@ def outcomes(item, offer, wanted):
 
 
 def may_be_fraction(offer):
-    return offer.separators[-1:] == ["/"] and (offer.counts[-1], ends(offer.size.amount)[0]) in FRACTIONS
+    fractions = FRACTIONS | PORTIONS if len(offer.counts) > 1 else FRACTIONS
+    return offer.separators[-1:] == ["/"] and (offer.counts[-1], ends(offer.size.amount)[0]) in fractions
 
 
 def random_ingredient(number):
@@ -111,7 +113,7 @@ def random_offer(line):
     depth = rng.randrange(4)
     drained_unit = rng.choice([*WEIGHTS, "g", "oz", rng.choice(WRITTEN_UNITS)])
     drained = Measure(rng.choice(["240", "70-90", "2", "0.05-4.5"]), drained_unit)
-    amount = rng.choice(["0.1", "2", "3", "4", "8", "400", "2-3", "4.5-5.5", "80-100"])
+    amount = rng.choice(["0.1", "2", "3", "4", "5", "8", "17", "400", "2-3", "4.5-5.5", "80-100"])
     return Offer(
         line,
         counts=rng.choices([1, 2, 3, 6, 12], k=depth),
