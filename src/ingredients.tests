@@ -36,6 +36,10 @@ expect fault_in("ingredient,unit\negg,ct,80")
   == "a row has a different number of cells than the header, on line 2"
 
 test "a detail under a blank heading isn't ignored" {
-  sheet = each("ingredient,unit,\negg,ct,80", "ingredient,unit, ,\negg,ct,80,")
+  sheet = each(
+    "ingredient,unit,\negg,ct,80",
+    "ingredient,unit, ,\negg,ct,80,",
+    "ingredient,unit,notes,\negg,ct,aisle 5,80",
+  )
   expect fault_in(sheet) == "line 2: \"80\" is in a column that has no heading"
 }

@@ -21,3 +21,12 @@ test "every row that isn't blank is kept, with its own line" (rows: List<Written
   sheet = Sheet.parse(text, required: ["name"])
   expect sheet.rows.map(row => (Int(row.line), row.cell("name") else "")) == expected
 }
+
+test "no part of a number is lost to the spare columns after it" {
+  number = each("1,250.00", "12,50", "1.250,00", "1,250,000", "6x1,5kg", "0,5-0,6l")
+  (headings, cells) = each(("", ""), (",", "7,"), ("item,", "7,"))
+  (spare_heading, remark) = each(("", ""), (",", ","), (",", ",call first"), (",", ", 2 days"))
+  header = "{headings}number{",".repeat(number.count(","))}{spare_heading},stock"
+  sheet = Sheet.parse("{header}\n{cells}{number}{remark},9", required: [])
+  expect sheet.rows[0].cell("number") == number and sheet.rows[0].cell("stock") == "9"
+}
