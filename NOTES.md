@@ -28,4 +28,5 @@
 - Each row of needs is ordered by itself, from a single offer, even if two rows name one ingredient. The total leaves out needs that were reported.
 - `order` reports every offer that it can't read, but it only measures the offers of ingredients that are needed.
 - Ingredient names and headings match in any case. A name that's listed twice, an unknown column, a cell with no heading or a bad cell in the sheet of ingredients stops the command. The other sheets may have extra columns.
+- A number can't have a comma. An unquoted `1,250.00` that spills into a column with no heading is read as one cell, and so is refused.
 - Amounts are printed to at most 3 places and unit prices to 4, rounded to the nearest. Ranks and orders use the exact values.

@@ -39,7 +39,8 @@ fn parse_csv(text: Str) -> Sheet {
   while reader.next() {
     var cells = Map<Text, Text>()
     for index, column in reader.names {
-      cell = unicode.trim(reader.row[index])
+      written = if column.is_empty() { reader.row[index] } else { whole_cell(reader, index) }
+      cell = unicode.trim(written)
       if not cell.is_empty() { cells[column] = cell }
     }
 
@@ -47,6 +48,21 @@ fn parse_csv(text: Str) -> Sheet {
   }
 
   Sheet { columns: reader.names, rows }
+}
+
+// A comma that's typed between digits, as in 1,250.00, spills the rest of its cell into the next
+// column. If that has no heading, this puts the rest back, so that the cell isn't taken for 1.
+fn whole_cell(reader: csv.Reader, index: Size) -> Text {
+  var cell = copy reader.row[index]
+  for next in index + 1..reader.row.size {
+    rest = reader.row[next]
+    is_between_digits =
+      (cell.bytes.last(), rest.bytes.first()) is (some('0'..='9'), some('0'..='9'))
+    if not (is_between_digits and reader.names[next].is_empty()) { break }
+    cell.add(",{rest}")
+  }
+
+  cell
 }
 
 // Returns none for an empty cell or a missing column.
