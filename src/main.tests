@@ -77,6 +77,27 @@ test "rank puts each ingredient's best buy first" with scenarios {
   })
 }
 
+test "small amounts and prices can still be compared" with scenarios {
+  sheet = """
+    ingredient,supplier,pack,price
+    flour,A,25kg,14
+    flour,B,25kg,16
+    saffron,A,0.4g,5
+    """
+  stdout = """
+    ingredient  rank  supplier  pack  price  usable     usable price
+    flour          1  A         25kg  14.00  25000 g    0.000560/g
+    flour          2  B         25kg  16.00  25000 g    0.000640/g
+    saffron        1  A         0.4g   5.00  0.0004 kg  12500.0000/kg
+
+    """
+  with_tool(() => {
+    write_file("ingredients", "ingredient,unit\nflour,g\nsaffron,kg")
+    write_file("offers", sheet)
+    expect run_command("rank ingredients offers") == CommandResult { stdout }
+  })
+}
+
 test "rank reports each offer that it leaves out" with scenarios {
   sheet = """
     ingredient,supplier,pack,price
