@@ -29,4 +29,4 @@
 - `order` reports every offer that it can't read, but it only measures the offers of ingredients that are needed.
 - Ingredient names and headings match in any case. A name that's listed twice, an unknown column, a cell with no heading or a bad cell in the sheet of ingredients stops the command. The other sheets may have extra columns.
 - A number can't have a comma. An unquoted `1,250.00` that spills into a column with no heading is read as one cell, and so is refused.
-- Amounts are printed to at most 3 places and unit prices to 4, rounded to the nearest. Ranks and orders use the exact values.
+- Amounts are printed to at most 3 places and unit prices to 4, rounded to the nearest. A small one gets more places, to keep three significant digits. Ranks and orders use the exact values.

@@ -97,13 +97,21 @@ fn Ratio.divided(self) -> big.NatDivision {
 
 // Writes the number to this many decimal places. A half is rounded up.
 pub fn Ratio.to_fixed(self, places: Places) -> Text {
-  scaled = @top.to_integer().mul_int(10.pow(places))
+  scaled = @top.mul(Nat.from_u64(10).pow(places)).to_integer()
   rounded =
     scaled.div_rounded(@bottom.to_integer(), :half_up) else panic("the bottom is above zero")
   with_point(rounded.magnitude, places)
 }
 
-pub type Places = Int where 1 <= it <= 18
+// Like `to_fixed`, but a small number gets the places that it takes to show three of its digits.
+pub fn Ratio.rounded(self, min_places: Places) -> Text {
+  // Three digits show once 10^places is at least `scale`, so once it's above scale - 1.
+  scale = Ratio(100).over(self).ceiling()
+  below_scale = scale.checked_sub(Nat.from_u64(1)) else panic("a ratio is above zero")
+  @to_fixed(max(min_places, below_scale.decimal().size))
+}
+
+pub type Places = Size where it >= 1
 
 // Writes 1250 with two places as 12.50.
 pub fn with_point(units: Nat, places: Places) -> Text {

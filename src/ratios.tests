@@ -1,6 +1,7 @@
 expect Ratio(2, 3).to_fixed(3) == "0.667"
 expect Ratio(1, 200).to_fixed(2) == "0.01"
 expect Ratio(25, 2).to_fixed(2) == "12.50"
+expect Ratio(1, 100).rounded(4) == "0.0100" and Ratio(999, 100_000).rounded(4) == "0.00999"
 expect Ratio(1, 3).is_below(Ratio(1, 2)) and not Ratio(2, 4).is_below(Ratio(1, 2))
 
 type Tenths = Decimal(1)

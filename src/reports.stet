@@ -87,7 +87,7 @@ pub fn rank(rankings: Rankings) -> Report {
 
 fn price_per(quote: Quote, unit: Unit) -> Text {
   unit_size = Ratio.from_decimal(unit.base_units)
-  "{quote.unit_price().written(end => end.times(unit_size).to_fixed(4))}/{unit.name}"
+  "{quote.unit_price().written(end => end.times(unit_size).rounded(min_places: 4))}/{unit.name}"
 }
 
 pub fn order(plan: Plan) -> Report {
@@ -120,6 +120,7 @@ pub fn order(plan: Plan) -> Report {
 // Writes an amount that's in base units, as in "9-11 kg".
 fn in_unit(amount: Range, unit: Unit) -> Text {
   unit_size = Ratio.from_decimal(unit.base_units)
-  number = amount.written(end => end.over(unit_size).to_fixed(3).without_trailing_zeros())
+  number =
+    amount.written(end => end.over(unit_size).rounded(min_places: 3).without_trailing_zeros())
   "{number} {unit.name}"
 }

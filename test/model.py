@@ -147,7 +147,9 @@ def house_code(offer):
     return nesting + "".join(offer.size) + (f" (dr {''.join(offer.drained)})" if offer.drained else "")
 
 
-def fixed(number, places):
+def rounded(number, places):
+    while number * 10**places < 100:
+        places += 1
     whole, part = divmod(int(number * 10**places + Fraction(1, 2)), 10**places)
     return f"{whole}.{part:0{places}}"
 
@@ -161,12 +163,12 @@ def extremes(numbers):
 
 
 def shown(amounts, unit):
-    return "-".join(fixed(end, 3).rstrip("0").rstrip(".") for end in extremes(amounts)) + f" {unit}"
+    return "-".join(rounded(end, 3).rstrip("0").rstrip(".") for end in extremes(amounts)) + f" {unit}"
 
 
 def usable_price(offer, amounts, unit):
     prices = [Fraction(offer.cents, 100) / amount for amount in amounts]
-    return "-".join(fixed(end, 4) for end in extremes(prices)) + f"/{unit}"
+    return "-".join(rounded(end, 4) for end in extremes(prices)) + f"/{unit}"
 
 
 def save(name, header, rows):
