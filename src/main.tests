@@ -195,3 +195,13 @@ test "a reader that goes away ends the tool with 141" with scenarios {
     expect process.wait_for_exit(1m) == 141
   })
 }
+
+test "a need that wasn't ordered is reported even if the reader goes away" with scenarios {
+  with_tool(() => {
+    write_file("needs", "ingredient,need\ncream,2l\ncream,25")
+    process = start_command("order ingredients offers needs")
+    process.close_output()
+    expect process.wait_for_exit(1m) == 141
+    expect process.stderr() == "packs: needs, line 3: need: \"25\": there's no unit\n"
+  })
+}
