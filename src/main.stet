@@ -70,12 +70,11 @@ fn complain(message: Str) {
   io.print_error("packs: {printf.replace_control_chars(message)}")
 }
 
-fn main() -> u8 {
-  command = cli.read<Command>("packs") catch e { return cli.report(e) }
-  report = run(command) catch e {
-    complain(e.message)
-    return 2
-  }
+// Prints the report, and returns the exit code.
+fn show(report: Report) -> u8 {
+  // Whatever becomes of the output, the buyer hears of each row that was left out.
+  claim every problem in report.problems { complain(problem) called }
+  claim if result == 0 { report.problems.is_empty() }
 
   io.with_stdout(add => add(report.output)) catch e {
     complain("the output is incomplete: {e}")
@@ -84,4 +83,14 @@ fn main() -> u8 {
 
   for problem in report.problems { complain(problem) }
   if report.problems.is_empty() { 0 } else { 1 }
+}
+
+fn main() -> u8 {
+  command = cli.read<Command>("packs") catch e { return cli.report(e) }
+  report = run(command) catch e {
+    complain(e.message)
+    return 2
+  }
+
+  show(report)
 }

@@ -25,5 +25,12 @@ expect_text out '9600 g'
 expect_exit 1 "$PROGRAM" read 1/2gal
 expect_text err fraction
 
+# What was left out is reported even if the output is lost.
+for redirection in '> /dev/full' '>&-'; do
+  expect_exit 3 sh -c "\"\$PROGRAM\" read 5kg 1/2gal $redirection"
+  expect_text err 'the output is incomplete'
+  expect_text err fraction
+done
+
 expect_exit 0 "$PROGRAM" --help
 expect_text out usage
