@@ -76,13 +76,18 @@ fn show(report: Report) -> u8 {
   claim every problem in report.problems { complain(problem) called }
   claim if result == 0 { report.problems.is_empty() }
 
-  io.with_stdout(add => add(report.output)) catch e {
-    complain("the output is incomplete: {e}")
-    return 3
+  var exit_code: u8 = if report.problems.is_empty() { 0 } else { 1 }
+  io.write_stdout(report.output) catch e {
+    if e.reason is :closed {
+      exit_code = 141  // A reader such as `head` has had enough, which needs no message.
+    } else {
+      complain("the output is incomplete: {e}")
+      exit_code = 3
+    }
   }
 
   for problem in report.problems { complain(problem) }
-  if report.problems.is_empty() { 0 } else { 1 }
+  exit_code
 }
 
 fn main() -> u8 {
