@@ -21,3 +21,10 @@ test "a case of small portions isn't taken for a huge one" {
   portions = each("40x1/5lb", "60/1/6lb", "24x3/8lb")
   expect planned("cream,A,{portions},30\ncream,B,10lb,30", "cream,100lb") == ["10 from B"]
 }
+
+test "many needs for one ingredient don't multiply its problems" {
+  known = Ingredients.parse("ingredient,unit\ncream,l")
+  offered = Catalog.parse("ingredient,supplier,pack,price\n{"cream,A,1kg,5\n".repeat(20)}", known)
+  plan = Plan.of(Needs.parse("ingredient,need\n{"cream,5l\n".repeat(20)}", known), offered)
+  expect plan.left_out.size == 20
+}
