@@ -98,6 +98,13 @@ pub fn Plan.of(needs: Needs, offered: Catalog) -> Plan {
   claim result.purchases.size + result.unmet.size == needs.listed.size + needs.unread.size
   claim offered.unread.is_prefix_of(result.left_out) and needs.unread.is_prefix_of(result.unmet)
 
+  // However many needs meet the same bad offer, its problem is kept once.
+  claim every later in offered.unread.size..result.left_out.size {
+    every earlier in offered.unread.size..later {
+      result.left_out[earlier] != result.left_out[later]
+    }
+  }
+
   var plan = Plan { purchases: [], left_out: offered.unread, unmet: needs.unread }
   for need in needs.listed {
     purchase = Purchase.of(need, offered, edit plan.left_out) else {
