@@ -105,21 +105,21 @@ pub fn Plan.of(needs: Needs, offered: Catalog) -> Plan {
     }
   }
 
-  var plan = Plan { purchases: [], left_out: offered.unread, unmet: needs.unread }
+  var purchases = List<Purchase>(), misfits = Set<Problem>(), unmet = copy needs.unread
   for need in needs.listed {
-    purchase = Purchase.of(need, offered, edit plan.left_out) else {
-      plan.unmet.push(Problem {
+    var left_out = List<Problem>()
+    match Purchase.of(need, offered, edit left_out) {
+      some(purchase) => purchases.push(purchase)
+      none => unmet.push(Problem {
         line: need.line,
         reason: "no offer of {need.ingredient.name} can be used",
       })
-
-      continue
     }
 
-    plan.purchases.push(purchase)
+    misfits.extend(left_out)
   }
 
-  plan
+  Plan { purchases, left_out: offered.unread + misfits.keys(), unmet }
 }
 
 pub fn Plan.total_cents(self) -> Nat {

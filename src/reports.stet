@@ -19,7 +19,6 @@ fn problem_lines(sheet: Str, take problems: List<Problem>) -> List<Text> {
   claim every problem in old problems { result.has(problem_line(sheet, problem)) }
 
   problems.sort_by(problem => (problem.line, problem.reason[..]))
-  problems.dedup()  // Two needs for one ingredient meet the same bad offers.
   problems.map(problem => problem_line(sheet, problem))
 }
 
