@@ -62,6 +62,9 @@ pub fn CheckedPack.read(code: Str) -> CheckedPack {
 }
 
 pub fn reads_as(code: Str, pack: Pack) -> Bool {
+  // Other claims use this too, so they wouldn't notice if it overlooked a part of the pack.
+  claim result == (packs.parse(code) returns parsed and parsed == pack)
+
   (packs.parse(code) == pack) catch _ { false }
 }
 
