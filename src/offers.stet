@@ -1,6 +1,7 @@
 // Suppliers' offers, and their ranking.
 import ./checked { CheckedPack }
 import ./details { Details }
+import ./fractions { decimal }
 import ./meaning { can_measure, usable_at }
 import ./ranges { Range }
 import ./ratios { Ratio }
@@ -51,6 +52,9 @@ pub spec fn is_quoted(offer: Offer, quotes: [Quote]) -> Bool {
 
 // The price of one usable base unit. Its high end is for a case that comes in light.
 pub fn Quote.unit_price(self) -> Range {
+  claim result.at(:low) == decimal(@offer.price).over(@usable.at(:high))
+  claim result.at(:high) == decimal(@offer.price).over(@usable.at(:low))
+
   Range.exactly(Ratio(@offer.price.units, 100)).over(@usable)
 }
 

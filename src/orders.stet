@@ -1,7 +1,8 @@
 // Works out the whole cases to order.
 import big { Nat }
+import ./fractions { whole }
 import ./offers { Quote }
-import ./ranges { Range }
+import ./ranges { End, Range }
 import ./ratios { Ratio }
 
 pub data Order { quote: Quote, cases: Nat, cents: Nat }
@@ -73,4 +74,10 @@ spec fn costs_at_least(quote: Quote, need: Ratio, cents: Int) -> Bool {
 }
 
 // The usable amount in all of the cases.
-pub fn Order.usable(self) -> Range { @quote.usable.times(Range.exactly(Ratio.from_nat(@cases))) }
+pub fn Order.usable(self) -> Range {
+  claim every end: End {
+    result.at(end) == @quote.usable.at(end).times(whole(@cases.value()))
+  }
+
+  @quote.usable.times(Range.exactly(Ratio.from_nat(@cases)))
+}
