@@ -72,6 +72,10 @@ pub spec fn is_quoted_or_reported(
   }
 }
 
+pub spec fn measurable(offered: [Offer], ingredient: Ingredient, wanted: Dimension) -> Int {
+  offered.count(offer => can_measure(offer.code.pack, ingredient.details, wanted))
+}
+
 // Measures each of an ingredient's offers in one dimension, so that they can be compared.
 pub fn Catalog.quotes(
   self,
@@ -83,6 +87,7 @@ pub fn Catalog.quotes(
   claim result.size + left_out.size - old left_out.size
     == (@by_ingredient.get(ingredient.name)?.size else 0)
 
+  claim result.size == measurable(@offers_of(ingredient), ingredient, wanted)
   claim (old left_out).is_prefix_of(left_out)
   claim every offer in @offers_of(ingredient) {
     is_quoted_or_reported(offer, ingredient, wanted, result, left_out)
@@ -99,6 +104,8 @@ pub fn Catalog.quotes(
     invariant every done in offered[..index] {
       is_quoted_or_reported(done, ingredient, wanted, quotes, left_out)
     }
+
+    invariant quotes.size == measurable(offered[..index], ingredient, wanted)
 
     usable = contents.usable(offer.code.pack, ingredient.details, wanted) catch e {
       left_out.push(Problem { line: offer.line, reason: "pack: \"{offer.code.house_code}\": {e}" })

@@ -21,6 +21,14 @@ spec fn Ranked.is_fair(self, by: RankBy) -> Bool {
   }
 }
 
+// True if the quotes are of the ingredient's own offers, with as many as can be measured.
+spec fn Ranked.adds_nothing(self, offered: Catalog) -> Bool {
+  opaque
+  choices = offered.offers_of(@ingredient)
+  @quotes.size == catalog.measurable(choices, @ingredient, @ingredient.unit.dimension)
+    and every quote in @quotes { choices.has(quote.offer) }
+}
+
 fn Ranked.of(
   ingredient: Ingredient,
   offered: Catalog,
@@ -30,6 +38,7 @@ fn Ranked.of(
   claim result.ingredient == ingredient
   claim result.is_complete(offered, left_out)
   claim result.is_fair(by)
+  claim result.adds_nothing(offered)
   claim (old left_out).is_prefix_of(left_out)
 
   var quotes = offered.quotes(ingredient, ingredient.unit.dimension, edit left_out)
@@ -47,7 +56,7 @@ spec fn Rankings.is_complete(self, known: Ingredients, offered: Catalog) -> Bool
 
 pub fn Rankings.of(known: Ingredients, offered: Catalog, by: RankBy) -> Rankings {
   claim result.is_complete(known, offered)
-  claim every list in result.lists { list.is_fair(by) }
+  claim every list in result.lists { list.is_fair(by) and list.adds_nothing(offered) }
 
   var lists = List<Ranked>(), left_out = copy offered.unread
   for ingredient in known.all() {
