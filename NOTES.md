@@ -4,10 +4,14 @@
 - **What is the house shorthand, exactly?** SPEC.md shows only `4/6x400g`. The spellings for ranges (`2x4.5-5.5kg`) and drained weights (`6x400g (dr 240g)`) were chosen here, so compare them with real price lists.
 - **Does "ranks offers by usable quantity" mean by value or by size?** Buyers are comparing prices, so the default is the price of a usable unit. `--by quantity` puts the largest usable case first.
 - **Can a slash be a fraction?** Here it always means nesting. A code that ends in halves, thirds, quarters or eighths of a unit (`1/2gal`, `3/8lb`) is refused, since reading half a gallon as two would leave the kitchen short. So are 1/2 to 1/16 after another count (`40x1/5lb`). Others are taken as nesting, so `1/5lb` is one item of 5 lb, and `20x2/5lb` is 40 of them.
-- **Do size grades appear in the pack column?** Shrimp graded `16/20ct` would be read as 16 packs of 20 pieces. Can numbers such as `6/#10` are refused.
+- **Do size grades appear in the pack column?** Shrimp graded `16/20ct` would be read as 16 packs of 20 pieces. Can numbers such as `6/#10` are refused, but `6/10#` is six items of 10 lb, and `6-10#` is one of 6 to 10 lb.
 - **Are gallons, quarts, pints and fluid ounces US or imperial?** They're US here.
 - **Are variable-weight packs billed by the case or by weight?** Every price here is for one case.
-- **Which is right when a label's drained weight and the ingredient's details disagree?** A drained weight above what the volume weighs at the density is refused, since a slip such as `720ml (dr 4kg)` would win the order and leave the kitchen short. Beside a count, as in `10ct (dr 9kg)`, it's believed whatever the `piece_weight`, since pieces differ among suppliers.
+- **Which is right when a label's drained weight and the ingredient's details disagree?** A drained weight above what the volume weighs at the density is refused, since a slip such as `720ml (dr 4kg)` would win the order and leave the kitchen short. Beside a count, as in `10ct (dr 9kg)`, it's believed whatever the `piece_weight`, since pieces differ among suppliers. That counts as 9 kg even if a piece is 25 g. Refusing it would catch the slip, but would also refuse a supplier whose pieces are just larger.
+- **Does a fixed drained weight hold for a variable-weight item?** Here `400-450g (dr 240g)` gives exactly 240 g. It could be refused, unless the drained weight is a range too.
+- **Does anyone write a yield as a fraction?** A `yield_percent` of `0.8` is taken as 0.8%, which orders 100 times what 80 would. Yields up to 1 could be refused.
+- **Do parts of usable pieces add up?** Here they do: a 1 kg case of 300 g pieces holds 3.333, so three cases cover 10. The yield reduces a count too. Rounding each case down would order four.
+- **Are sheets ever typed by hand, and not exported?** Two slips make valid CSV, so they aren't reported. An unquoted price of `1,250.00` reads as 1 if the rest fills a named column such as `notes`. Ditto marks (`"`) in two rows join them into one, so the second is lost. Refusing extra columns, and line breaks in cells, would catch both.
 
 ## Rules that must always hold
 1. Weight and volume are never compared unless I've supplied a density.
