@@ -101,6 +101,11 @@ pub fn Catalog.quotes(
   offered = @by_ingredient.get(ingredient.name) else return []
   var quotes = List<Quote>()
   for index, offer in offered {
+    // Each offer so far is in one list or the other, and none is quoted twice.
+    invariant every done in offered[..index] {
+      is_quoted_or_reported(done, ingredient, wanted, quotes, left_out)
+    }
+
     invariant quotes.size == measurable(offered[..index], ingredient, wanted)
 
     usable = contents.usable(offer.code.pack, ingredient.details, wanted) catch e {
