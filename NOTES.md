@@ -22,7 +22,7 @@
 6. A worse buy is never ranked above a better one, and no offer drops out without a word.
 
 ## Other rules
-- In a code, capitals and spaces between the parts don't matter, nor do periods in a unit.
+- In a code, capitals and spaces between the parts don't matter, nor do periods in a unit. A period in a number is always a decimal point, so `1.000g` is one gram.
 - Counts and amounts are above zero, and so are prices and needs. An amount has at most 6 decimal places and a price 2. A number that doesn't fit is refused, never rounded.
 - Pieces come whole: `2.5dz` is accepted, and `2.5ct` isn't.
 - A drained weight needs its own unit of weight, and its `oz` is always a weight. If the size is a weight too, or a volume of an ingredient that has a density, neither end of the drained weight may be above the same end of the size.
