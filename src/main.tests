@@ -188,6 +188,24 @@ test "a broken row stops the command, and doesn't hide the rows below it" with s
   })
 }
 
+test "ditto marks stop the command, in any of the sheets" with scenarios {
+  (file, line, sheet) = each(
+    ("needs", 3, "ingredient,need,notes\nrice,10kg,Friday\nflour,30kg,\"\nsugar,5kg,\"\n"),
+    (
+      "offers",
+      3,
+      "ingredient,supplier,pack,price\nrice,Harbor,25kg,40.00\nrice,\",10kg,12.00\nrice,\",5kg,9.00\n",
+    ),
+    ("ingredients", 2, "ingredient,unit,notes\nrice,kg,\"\nflour,kg,\"\n"),
+  )
+  with_tool(() => {
+    write_file(file, sheet)
+    ran = run_command("order ingredients offers needs")
+    expect ran.exit_code == 2 and ran.stdout == ""
+    expect ran.stderr.starts_with("packs: {file}: line {line}: ") and ran.stderr.contains("ditto")
+  })
+}
+
 test "a reader that goes away ends the tool with 141" with scenarios {
   with_tool(() => {
     process = start_command("read 5kg")
