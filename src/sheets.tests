@@ -22,6 +22,58 @@ test "every row that isn't blank is kept, with its own line" (rows: List<Written
   expect sheet.rows.map(row => (Int(row.line), row.cell("name") else "")) == expected
 }
 
+// Every way to fill a row of this many cells by hand, with words, blanks and ditto marks.
+fn typed_rows(cells: Int) -> List<Text> {
+  if cells == 1 { return ["word", "", "\""] }
+  typed_rows(cells - 1).flat_map(row => typed_rows(1).map(cell => "{row},{cell}"))
+}
+
+test "wherever ditto marks are typed, the sheet is refused or has every row" {
+  // A typist may leave out the last cells of a row.
+  (upper_cells, lower_cells) = each((4, 4), (3, 4), (2, 4), (4, 3), (4, 2))
+  (line_break, mark) = each(("\n", "\""), ("\r\n", "\""), ("\n", "\" "))
+  for upper in typed_rows(upper_cells) {
+    for lower in typed_rows(lower_cells) {
+      lines = ["a,b,c,d", upper, lower]
+      text = lines.join(line_break).replace("\",", "{mark},")
+      sheet = Sheet.parse(text, required: []) catch _ { continue }
+      typed = [2, 3].filter(line => not lines[line - 1].replace(",", "").is_empty())
+      expect (text, sheet.rows.map(row => Int(row.line))) == (text, typed)
+    }
+  }
+}
+
+fn ditto_line(text: Str) -> Text? {
+  _ = Sheet.parse(text, required: []) catch e {
+    expect e.message.contains("ditto")
+    return e.message.cut(':').0
+  }
+
+  none
+}
+
+test "a cell with a line break is refused just if it has a whole row's commas" {
+  (columns, commas, line_break) = (each(2..=5), each(0..=5), each("\n", "\r\n", "\r", ""))
+  text = "call{",".repeat(commas)}"
+  header = ["a", "", "c", "", "e"][..columns].join(",")
+  is_refused = not line_break.is_empty() and commas >= columns - 1
+  for cell in ["{text}{line_break}first", "{line_break}{text} first", "{text}{line_break}"] {
+    for column in 0..columns {
+      row = "{"x,".repeat(column)}\"{cell}\"{",x".repeat(columns - 1 - column)}"
+      expect ditto_line("{header}\n\n{row}") == if is_refused { "line 3" } else { none }
+    }
+  }
+}
+
+test ditto_line {
+  "a,b,\"\nrice,1kg,\"\noats,1kg,x"                 => "line 1"  // among the headings
+  "a,b,c\nrice,\",x\noats,1kg,\""                   => "line 2"  // in different columns
+  "a,b,c\nrice,1kg,\"\noats,1kg,a pan of 9\""       => "line 2"  // closed by an inch mark
+  "a,b,c,d,e\nrice,1kg,\",\",\"\noats,1kg,\",\",\"" => "line 2"  // three in a row
+  "a,b,c\n\"Hill, Dale, Co\",x,\"call,\nfirst\""    => none      // commas in another cell
+  "a,b,c\nrice,1kg,\"\ncall first, today\n\""       => none      // blank lines around a note
+}
+
 test "no part of a number is lost to the spare columns after it" {
   number = each("1,250.00", "12,50", "1.250,00", "1,250,000", "6x1,5kg", "0,5-0,6l")
   (headings, cells) = each(("", ""), (",", "7,"), ("item,", "7,"))
