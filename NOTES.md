@@ -11,7 +11,7 @@
 - **Does a fixed drained weight hold for a variable-weight item?** Here `400-450g (dr 240g)` gives exactly 240 g. It could be refused, unless the drained weight is a range too.
 - **Does anyone write a yield as a fraction?** A `yield_percent` of `0.8` is taken as 0.8%, which orders 100 times what 80 would. Yields up to 1 could be refused.
 - **Do parts of usable pieces add up?** Here they do: a 1 kg case of 300 g pieces holds 3.333, so three cases cover 10. The yield reduces a count too. Rounding each case down would order four.
-- **Are sheets ever typed by hand, and not exported?** Two slips make valid CSV, so they aren't reported. An unquoted price of `1,250.00` reads as 1 if the rest fills a named column such as `notes`. Ditto marks (`"`) in two rows join them into one, so the second is lost. Refusing extra columns, and line breaks in cells, would catch both.
+- **Are sheets ever typed by hand, and not exported?** An unquoted price of `1,250.00` reads as 1 if the rest fills a named column such as `notes`. Refusing extra columns would catch it.
 
 ## Rules that must always hold
 1. Weight and volume are never compared unless I've supplied a density.
@@ -20,6 +20,7 @@
 4. Every accepted code keeps exactly the same counts after the old formatter rewrites it.
 5. An unclear unit is settled by the ingredient's details, or I'm told. It's never guessed.
 6. A worse buy is never ranked above a better one, and no offer drops out without a word.
+7. Ditto marks never make a row vanish without my being told.
 
 ## Other rules
 - In a code, capitals and spaces between the parts don't matter, nor do periods in a unit. A period in a number is always a decimal point, so `1.000g` is one gram.
@@ -32,5 +33,7 @@
 - Each row of needs is ordered by itself, from a single offer, even if two rows name one ingredient. The total leaves out needs that were reported.
 - `order` reports every offer that it can't read, but it only measures the offers of ingredients that are needed.
 - Ingredient names and headings match in any case. A name that's listed twice, an unknown column, a cell with no heading or a bad cell in the sheet of ingredients stops the command. The other sheets may have extra columns.
+- A cell with a line break and at least as many commas as the row of headings is taken for ditto marks (`"`), and stops the command. Blank headings count, and the headings' own cells are checked too.
+- Three marks on one line, or marks in a short row, swallow fewer commas. So a row also stops the command if, among its cells that have a comma or a line break at both ends, one holds a line break and one starts or ends with a comma.
 - A number can't have a comma. An unquoted `1,250.00` that spills into a column with no heading is read as one cell, and so is refused.
 - Amounts are printed to at most 3 places and unit prices to 4, rounded to the nearest. A small one gets more places, to keep three significant digits. Ranks and orders use the exact values.

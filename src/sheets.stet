@@ -25,12 +25,51 @@ pub data Sheet { columns: List<Text>, rows: List<Row> }
 
 // Headings are put in lower case, cells are trimmed, and rows of empty cells are skipped.
 pub fn Sheet.parse(text: Str, required: [Str]) -> Sheet {
+  if find_ditto_marks(text) is some(line) {
+    fail SheetError {
+      message: "line {line}: ditto marks (\") seem to join this row to the next, "
+        + "so write each cell out, and keep it on one line",
+    }
+  }
+
   sheet = parse_csv(text) catch e { fail SheetError { message: "{e}" } }
   for column in required {
     if not sheet.columns.has(column) { fail SheetError { message: "there's no {column} column" } }
   }
 
   sheet
+}
+
+// CSV takes two ditto marks for the quotes around one cell, which swallows the rows between them.
+// This returns the line where such a row starts. It looks at the headings and at rows of the wrong
+// length too, which `parse_csv` never sees, and leaves other faults for that to report.
+fn find_ditto_marks(text: Str) -> Size? {
+  var reader = csv.reader(text, ','), headings = 0
+  while (reader.next() catch _ { false }) {
+    if headings == 0 { headings = reader.row.size }
+    if has_ditto_marks(reader.row, commas_in_row: headings - 1) { return reader.line }
+  }
+
+  none
+}
+
+fn has_ditto_marks(cells: [Text], commas_in_row: Int) -> Bool {
+  if cells.any(cell => has_line_break(cell) and cell.count(",") >= commas_in_row) { return true }
+
+  // A cell swallows fewer commas if a row has three marks, or is short. But what's between two
+  // marks has a comma or a line break at each end. Line breaks alone may just be blank lines around
+  // a note.
+  between_marks = cells.map(cell => cell.trim_chars(spaces)).filter(text => is_between_cells(text))
+  between_marks.any(text => has_line_break(text))
+    and between_marks.any(text => text.starts_with(",") or text.ends_with(","))
+}
+
+const spaces = ascii_set(" \t")
+
+fn has_line_break(cell: Str) -> Bool { cell.has('\n') or cell.has('\r') }
+
+fn is_between_cells(text: Str) -> Bool {
+  (text.bytes.first(), text.bytes.last()) is (some(',' | '\r' | '\n'), some(',' | '\r' | '\n'))
 }
 
 fn parse_csv(text: Str) -> Sheet {

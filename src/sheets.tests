@@ -1,17 +1,17 @@
 // The ways that a spreadsheet may write a row. `name` is its first cell, once that's been read.
-table Written     | text: Str           | lines: Int | is_blank: Bool | name: Str {
-  plain           | "rice,1"            | 1          | false          | "rice"
-  padded          | "\u{a0}rice ,"      | 1          | false          | "rice"
-  quoted          | "\"rice,\nlong\",1" | 2          | false          | "rice,\nlong"
-  like_a_comment  | "#rice,1"           | 1          | false          | "#rice"
-  like_the_header | "name,"             | 1          | false          | "name"
-  no_name         | ",1"                | 1          | false          | ""
-  empty_cells     | " ,"                | 1          | true           | ""
-  empty_line      | ""                  | 1          | true           | ""
+table Written     | text: Str            | lines: Int | is_blank: Bool | name: Str {
+  plain           | "rice,1,"            | 1          | false          | "rice"
+  padded          | "\u{a0}rice ,,"      | 1          | false          | "rice"
+  quoted          | "\"rice,\nlong\",1," | 2          | false          | "rice,\nlong"
+  like_a_comment  | "#rice,1,"           | 1          | false          | "#rice"
+  like_the_header | "name,,"             | 1          | false          | "name"
+  no_name         | ",1,"                | 1          | false          | ""
+  empty_cells     | " ,,"                | 1          | true           | ""
+  empty_line      | ""                   | 1          | true           | ""
 }
 
 test "every row that isn't blank is kept, with its own line" (rows: List<Written>, crlf: Bool) {
-  var text = "Name,", line = 2, expected = List<(Int, Text)>()
+  var text = "Name,,", line = 2, expected = List<(Int, Text)>()
   for row in rows {
     text.add(if crlf { "\r\n{row.text}" } else { "\n{row.text}" })
     if not row.is_blank { expected.push((line, row.name)) }
@@ -69,7 +69,7 @@ test ditto_line {
   "a,b,\"\nrice,1kg,\"\noats,1kg,x"                 => "line 1"  // among the headings
   "a,b,c\nrice,\",x\noats,1kg,\""                   => "line 2"  // in different columns
   "a,b,c\nrice,1kg,\"\noats,1kg,a pan of 9\""       => "line 2"  // closed by an inch mark
-  "a,b,c,d,e\nrice,1kg,\",\",\"\noats,1kg,\",\",\"" => "line 2"  // three in a row
+  "a,b,c,d,e\nrice,1kg,\",\",\"\noats,1kg,\",\",\"" => "line 2"  // three on a line
   "a,b,c\n\"Hill, Dale, Co\",x,\"call,\nfirst\""    => none      // commas in another cell
   "a,b,c\nrice,1kg,\"\ncall first, today\n\""       => none      // blank lines around a note
 }
