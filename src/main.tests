@@ -176,6 +176,49 @@ test "order reports the offers that it can't read, even if it covers every need"
   })
 }
 
+test "a shrimp grade is reported, and doesn't win the order" with scenarios {
+  stdout = """
+    ingredient  need   supplier  pack   cases  usable    cost
+    shrimp      15 lb  Valley    5x2lb      2  20 lb   160.00
+    total                                              160.00
+
+    """
+  stderr = """
+    packs: offers, line 2: pack: "16/20ct": it looks like a size grade, so give the case's weight, or use an x if it really is nesting
+
+    """
+  with_tool(() => {
+    write_file("ingredients", "ingredient,unit,piece_weight\nshrimp,lb,25g\n")
+    write_file(
+      "offers",
+      "ingredient,supplier,pack,price\nshrimp,Harbor,16/20ct,45.00\nshrimp,Valley,5x2lb,80.00\n",
+    )
+    write_file("needs", "ingredient,need\nshrimp,15lb\n")
+    expect run_command("order ingredients offers needs")
+      == CommandResult { exit_code: 1, stdout, stderr }
+  })
+}
+
+test "read tells grades from nesting" with scenarios {
+  stdout = """
+    16x20ct
+      nesting  16 items
+      net      320 ct
+    20x25ct
+      nesting  20 items
+      net      500 ct
+    16x20g
+      nesting  16 items
+      net      320 g
+
+    """
+  with_tool(() => {
+    ran = run_command("read 16x20ct 5/21/25ea 20/25ct '31/40 pcs (dr 500g)' 16/20g")
+    expect ran.exit_code == 1 and ran.stdout == stdout
+    expect ran.stderr.lines().map(line => line.contains("grade")) == [true, true]
+  })
+}
+
 test "a broken row stops the command, and doesn't hide the rows below it" with scenarios {
   (file, sheet) = each(
     ("offers", "ingredient,supplier,pack,price\ncream,A,1,5l,9\ncream,B,1l,5"),
