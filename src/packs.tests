@@ -42,6 +42,40 @@ test "nesting that can't be a fraction is accepted" {
   }
 }
 
+const listed_grades = "13/15 16/20 21/25 26/30 31/35 31/40 36/40 41/50 51/60 61/70 71/90"
+
+fn is_refused_as_grade(code: Str) -> Bool {
+  _ = parse(code) catch problem { return problem.message.contains("grade") }
+  false
+}
+
+test "no listed grade is counted as a pack, however it's written" {
+  outer = each("", "5/", "4/10 x 0")
+  (unit, drained) = (each("", "ct", " EA", "each", "pc", " pcs."), each("", " (dr 500g)"))
+  for grade in listed_grades.words() {
+    for written in ["{grade}", grade.replace("/", " / "), "{grade}.0"] {
+      expect is_refused_as_grade("{outer}{written}{unit}{drained}")
+    }
+  }
+}
+
+test "no other pair of numbers is taken for a grade" {
+  for count in 1..=100 {
+    for size in 1..=100 {
+      pair = "{count}/{size}"
+      expect is_refused_as_grade("{pair}ct") == listed_grades.words().has(pair)
+    }
+  }
+}
+
+test "a grade's numbers are nesting with another separator, unit or size" {
+  ending = each("xNct", "×N", "*Nea", "/Ng", "/Noz", "/Ndz", "/N-99ct", "/N.5", "/Nx5ct")
+  for grade in listed_grades.words() {
+    (count, some(size)) = grade.cut('/') else panic("a grade has a slash")
+    expect "{parse("{count}{ending.replace("N", size)}").counts[0]}" == count
+  }
+}
+
 test "a malformed code is refused, with its reason" {
   expect parse(
     each("", "4/", "x5g", "4//5g", "5.g", "1.2.3g", "5-g", "-5g", "6/#10")
