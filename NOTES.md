@@ -4,7 +4,6 @@
 - **What is the house shorthand, exactly?** SPEC.md shows only `4/6x400g`. The spellings for ranges (`2x4.5-5.5kg`) and drained weights (`6x400g (dr 240g)`) were chosen here, so compare them with real price lists.
 - **Does "ranks offers by usable quantity" mean by value or by size?** Buyers are comparing prices, so the default is the price of a usable unit. `--by quantity` puts the largest usable case first.
 - **Can a slash be a fraction?** Here it always means nesting. A code that ends in halves, thirds, quarters or eighths of a unit (`1/2gal`, `3/8lb`) is refused, since reading half a gallon as two would leave the kitchen short. So are 1/2 to 1/16 after another count (`40x1/5lb`). Others are taken as nesting, so `1/5lb` is one item of 5 lb, and `20x2/5lb` is 40 of them.
-- **Do size grades appear in the pack column?** Shrimp graded `16/20ct` would be read as 16 packs of 20 pieces. Can numbers such as `6/#10` are refused, but `6/10#` is six items of 10 lb, and `6-10#` is one of 6 to 10 lb.
 - **Are gallons, quarts, pints and fluid ounces US or imperial?** They're US here.
 - **Are variable-weight packs billed by the case or by weight?** Every price here is for one case.
 - **Which is right when a label's drained weight and the ingredient's details disagree?** A drained weight above what the volume weighs at the density is refused, since a slip such as `720ml (dr 4kg)` would win the order and leave the kitchen short. Beside a count, as in `10ct (dr 9kg)`, it's believed whatever the `piece_weight`, since pieces differ among suppliers. That counts as 9 kg even if a piece is 25 g. Refusing it would catch the slip, but would also refuse a supplier whose pieces are just larger.
@@ -21,9 +20,12 @@
 5. An unclear unit is settled by the ingredient's details, or I'm told. It's never guessed.
 6. A worse buy is never ranked above a better one, and no offer drops out without a word.
 7. Ditto marks never make a row vanish without my being told.
+8. A listed grade is never counted as a pack.
 
 ## Other rules
 - In a code, capitals and spaces between the parts don't matter, nor do periods in a unit. A period in a number is always a decimal point, so `1.000g` is one gram.
+- A code is refused as a grade if its last count and its fixed size, in `ct` or with no unit, are joined by a slash and are 13/15, 16/20, 21/25, 26/30, 31/35, 31/40, 36/40, 41/50, 51/60, 61/70 or 71/90. Earlier counts and a drained weight make no difference.
+- Can numbers such as `6/#10` are refused, but `6/10#` is six items of 10 lb, and `6-10#` is one of 6 to 10 lb.
 - Counts and amounts are above zero, and so are prices and needs. An amount has at most 6 decimal places and a price 2. A number that doesn't fit is refused, never rounded.
 - Pieces come whole: `2.5dz` is accepted, and `2.5ct` isn't.
 - A drained weight needs its own unit of weight, and its `oz` is always a weight. If the size is a weight too, or a volume of an ingredient that has a density, neither end of the drained weight may be above the same end of the size.

@@ -24,6 +24,7 @@ pub table SyntaxError | message: Str {
   backward_range      | "a range runs from high to low"
   unknown_unit        | "the unit isn't known"
   may_be_fraction     | "the last slash may be a fraction, so write it like 1x2gal or like 0.5gal"
+  may_be_grade        | "it looks like a size grade, so give the case's weight, or use an x if it really is nesting"
   expected_drained    | "a drained weight is written like (dr 240g)"
   trailing_text       | "there's unexpected text after the amount"
 }
@@ -41,6 +42,7 @@ pub fn parse(code: Str) -> Pack {
   drained = parse_drained(edit input)
   if not input.is_at_end() { fail SyntaxError.trailing_text }
   if may_be_fraction(levels, size) { fail SyntaxError.may_be_fraction }
+  if may_be_grade(levels, size) { fail SyntaxError.may_be_grade }
 
   Pack { counts: levels.map(level => level.count), size, drained }
 }
@@ -77,6 +79,29 @@ fn may_be_fraction(levels: [Level], size: Measure) -> Bool {
   (top, bottom) = (last.count, size.low)
   is_portion = top == 1 and 2 <= bottom <= max_portions_in_unit and bottom.round(0, :down) == bottom
   last.has_slash and (kitchen_fractions.has((top, bottom)) or (levels.size > 1 and is_portion))
+}
+
+const shrimp_grades: List<(Count, Number)> = [
+  (13, 15),
+  (16, 20),
+  (21, 25),
+  (26, 30),
+  (31, 35),
+  (31, 40),
+  (36, 40),
+  (41, 50),
+  (51, 60),
+  (61, 70),
+  (71, 90),
+]
+
+// 16/20ct means 16 to 20 shrimp in a pound, and says nothing of the case.
+fn may_be_grade(levels: [Level], size: Measure) -> Bool {
+  last = levels.last() else return false
+  last.has_slash
+    and size.low == size.high
+    and size.unit is :clear(:ct) | :bare
+    and shrimp_grades.has((last.count, size.low))
 }
 
 // Consumes a count and its separator, or nothing if what comes next has no separator.

@@ -33,6 +33,7 @@ SPELLINGS = {
 }
 FRACTIONS = {Fraction(top, bottom).as_integer_ratio() for bottom in (3, 8) for top in range(1, bottom)}
 PORTIONS = {(1, bottom) for bottom in range(2, 17)}
+GRADES = "13/15 16/20 21/25 26/30 31/35 31/40 36/40 41/50 51/60 61/70 71/90".split()
 
 Ingredient = namedtuple("Ingredient", "ingredient unit form bare_unit density piece_weight yield_percent")
 Measure = namedtuple("Measure", "amount unit")
@@ -97,6 +98,11 @@ def may_be_fraction(offer):
     return offer.separators[-1:] == ["/"] and (offer.counts[-1], ends(offer.size.amount)[0]) in fractions
 
 
+def is_grade(offer):
+    is_in_pieces = offer.size.unit in ("ct", "")
+    return offer.separators[-1:] == ["/"] and is_in_pieces and f"{offer.counts[-1]}/{offer.size.amount}" in GRADES
+
+
 def random_ingredient(number):
     return Ingredient(
         f"food{number}",
@@ -113,10 +119,10 @@ def random_offer(line):
     depth = rng.randrange(4)
     drained_unit = rng.choice([*WEIGHTS, "g", "oz", rng.choice(WRITTEN_UNITS)])
     drained = Measure(rng.choice(["240", "70-90", "2", "0.05-4.5"]), drained_unit)
-    amount = rng.choice(["0.1", "2", "3", "4", "5", "8", "17", "400", "2-3", "4.5-5.5", "80-100"])
+    amount = rng.choice(["0.1", "2", "3", "4", "5", "8", "17", "20", "400", "2-3", "4.5-5.5", "20-25", "80-100"])
     return Offer(
         line,
-        counts=rng.choices([1, 2, 3, 6, 12], k=depth),
+        counts=rng.choices([1, 2, 3, 6, 12, 16], k=depth),
         separators=rng.choices("///xX×*", k=depth),
         size=Measure(amount, rng.choice(WRITTEN_UNITS)),
         drained=rng.choice([None, None, None, drained, drained]),
@@ -254,6 +260,8 @@ def main(size):
         rows.append((in_any_case(item.ingredient), f"s{line}", typed_code(offer), money(offer.cents)))
         if may_be_fraction(offer):
             unread.append((line, "may be a fraction"))
+        elif is_grade(offer):
+            unread.append((line, "grade"))
         else:
             market[item].append(offer)
     save("ingredients", Ingredient._fields, items)
