@@ -219,6 +219,40 @@ test "read tells grades from nesting" with scenarios {
   })
 }
 
+test "a yield that may be a fraction stops the command" with scenarios {
+  with_tool(() => {
+    write_file("ingredients", "ingredient,unit,yield_percent\nbrisket,kg,0.8\n")
+    write_file("offers", "ingredient,supplier,pack,price\nbrisket,Harbor,4x5kg,212.00\n")
+    write_file("needs", "ingredient,need\nbrisket,16kg\n")
+    ran = run_command("order ingredients offers needs")
+    expect ran.exit_code == 2 and ran.stdout == ""
+    expect ran.stderr.starts_with("packs: ingredients: line 2: yield_percent: \"0.8\" isn't")
+    expect ran.stderr.contains("write 80 for 80%")
+  })
+}
+
+test "small yields that are clear, and a two-line note, are read as written" with scenarios {
+  sheet = """
+    ingredient,supplier,pack,price,notes
+    lemon zest,Harbor,10kg,27.20,"call first,
+    back door"
+    lime zest,Harbor,10kg,31.00,
+    """
+  stdout = """
+    ingredient  need   supplier  pack  cases  usable    cost
+    lemon zest  250 g  Harbor    10kg      3  300 g    81.60
+    lime zest   300 g  Harbor    10kg      2  300 g    62.00
+    total                                             143.60
+
+    """
+  with_tool(() => {
+    write_file("ingredients", "ingredient,unit,yield_percent\nlemon zest,g,1%\nlime zest,g,1.5\n")
+    write_file("offers", sheet)
+    write_file("needs", "ingredient,need\nlemon zest,250g\nlime zest,300g\n")
+    expect run_command("order ingredients offers needs") == CommandResult { stdout }
+  })
+}
+
 test "a broken row stops the command, and doesn't hide the rows below it" with scenarios {
   (file, sheet) = each(
     ("offers", "ingredient,supplier,pack,price\ncream,A,1,5l,9\ncream,B,1l,5"),
