@@ -62,6 +62,12 @@ pub fn Ingredients.named_in(self, row: Row) -> Ingredient {
 pub fn Ingredients.all(self) -> List<Ingredient> { @by_key.values() }
 
 fn read_ingredient(row: Row) -> Ingredient {
+  // A yield is the number that was written, and one that could be a fraction had its % sign.
+  claim if succeeds and row.cell("yield_percent") is some(cell) {
+    Millionths.read(cell.trim_suffix("%")) == result.details.yield_percent
+      and (result.details.yield_percent > 1 or cell.ends_with("%"))
+  }
+
   a_unit = "a clear unit, such as kg, l, wtoz, floz or ct"
   Ingredient {
     name: row.text("ingredient"),

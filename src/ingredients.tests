@@ -27,6 +27,26 @@ test "a wrong detail is refused, and never taken for a missing one" {
     .starts_with("line 2: {column}: \"{cell}\" isn't")
 }
 
+test "a yield needs its % sign just if it's 1 or less" {
+  (number, is_clear) = each(
+    ("0.000001", false),
+    (".8", false),
+    ("8e-1", false),
+    ("1", false),
+    ("1.00", false),
+    ("1.000001", true),
+    ("1.5", true),
+    ("100", true),
+  )
+  sheet = "ingredient,unit,yield_percent\negg,ct,{number}"
+  expect fault_in("{sheet}%") == "no fault"
+  expect if is_clear {
+    fault_in(sheet) == "no fault"
+  } else {
+    fault_in(sheet).contains("80 for 80%")
+  }
+}
+
 expect fault_in("") == "there's no ingredient column"
 expect fault_in("ingredient,unit\negg,") == "line 2: unit: can't be empty"
 expect fault_in("ingredient,unit\negg,ct\nEgg,kg") == "line 3: Egg is listed twice"
