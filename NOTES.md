@@ -8,7 +8,6 @@
 - **Are variable-weight packs billed by the case or by weight?** Every price here is for one case.
 - **Which is right when a label's drained weight and the ingredient's details disagree?** A drained weight above what the volume weighs at the density is refused, since a slip such as `720ml (dr 4kg)` would win the order and leave the kitchen short. Beside a count, as in `10ct (dr 9kg)`, it's believed whatever the `piece_weight`, since pieces differ among suppliers. That counts as 9 kg even if a piece is 25 g. Refusing it would catch the slip, but would also refuse a supplier whose pieces are just larger.
 - **Does a fixed drained weight hold for a variable-weight item?** Here `400-450g (dr 240g)` gives exactly 240 g. It could be refused, unless the drained weight is a range too.
-- **Does anyone write a yield as a fraction?** A `yield_percent` of `0.8` is taken as 0.8%, which orders 100 times what 80 would. Yields up to 1 could be refused.
 - **Do parts of usable pieces add up?** Here they do: a 1 kg case of 300 g pieces holds 3.333, so three cases cover 10. The yield reduces a count too. Rounding each case down would order four.
 - **Are sheets ever typed by hand, and not exported?** An unquoted price of `1,250.00` reads as 1 if the rest fills a named column such as `notes`. Refusing extra columns would catch it.
 
@@ -20,7 +19,7 @@
 5. An unclear unit is settled by the ingredient's details, or I'm told. It's never guessed.
 6. A worse buy is never ranked above a better one, and no offer drops out without a word.
 7. Ditto marks never make a row vanish without my being told.
-8. A listed grade is never counted as a pack.
+8. A listed grade is never counted as a pack, and a yield that may be a fraction is never guessed.
 
 ## Other rules
 - In a code, capitals and spaces between the parts don't matter, nor do periods in a unit. A period in a number is always a decimal point, so `1.000g` is one gram.

@@ -69,6 +69,7 @@ fn read_ingredient(row: Row) -> Ingredient {
   }
 
   a_unit = "a clear unit, such as kg, l, wtoz, floz or ct"
+  a_yield = "a number above 0 and up to 100, with a % sign if it's 1 or less (write 80 for 80%)"
   Ingredient {
     name: row.text("ingredient"),
     unit: row.value("unit", a_unit, read_unit),
@@ -77,8 +78,7 @@ fn read_ingredient(row: Row) -> Ingredient {
       bare_unit: row.optional("bare_unit", a_unit, read_unit),
       density: row.optional("density", "a number of grams per ml above 0", read_density),
       piece_grams: row.optional("piece_weight", "a weight, such as 60g or 50-60g", read_grams),
-      yield_percent: row.optional("yield_percent", "a number above 0 and up to 100", read_percent)
-        else 100,
+      yield_percent: row.optional("yield_percent", a_yield, read_percent) else 100,
     },
   }
 }
@@ -95,4 +95,9 @@ fn read_grams(cell: Str) -> Range? {
   details.grams_in(Measure.parse(cell)) catch _ { none }
 }
 
-fn read_percent(cell: Str) -> Percent? { Percent.of(try Millionths.read(cell.trim_suffix("%"))) }
+// A plain 0.8 may mean 80%, and taking it for 0.8% would order a hundred times too much.
+fn read_percent(cell: Str) -> Percent? {
+  number = try Millionths.read(cell.trim_suffix("%"))
+  if number <= 1 and not cell.ends_with("%") { return none }
+  Percent.of(number)
+}

@@ -89,7 +89,7 @@ def outcomes(item, offer, wanted):
     if given != kind(wanted):
         into, out_of = grams_in_one(item, given), grams_in_one(item, kind(wanted))
         amounts = [a * b / c for a in amounts for b in into for c in out_of]
-    share = Fraction(item.yield_percent or 100) / 100
+    share = Fraction(item.yield_percent.rstrip("%") or 100) / 100
     return [a * math.prod(offer.counts) * share / SIZES[wanted] for a in amounts]
 
 
@@ -111,7 +111,7 @@ def random_ingredient(number):
         bare_unit=rng.choice(["", "g", "ml", "ct", "lb"]),
         density=rng.choice(["", "0.91", "1.42"]),
         piece_weight=rng.choice(["", "50g", "100-125g"]),
-        yield_percent=rng.choice(["", "100", "80", "33", "62.5"]),
+        yield_percent=rng.choice(["", "100", "80", "33", "62.5", "1.5", "0.8%"]),
     )
 
 
