@@ -253,6 +253,42 @@ test "small yields that are clear, and a two-line note, are read as written" wit
   })
 }
 
+test "a supplier and a whole price aren't joined to cells with no heading" with scenarios {
+  sheet = """
+    ingredient,supplier,,pack,price,
+    rice,Valley,10443,25kg,45.00,
+    rice,Depot 7,10442,25kg,40.00,2 days
+    rice,Mill,10444,1000kg,1,250.00
+    """
+  stdout = """
+    ingredient  rank  supplier  pack  price  usable  usable price
+    rice           1  Depot 7   25kg  40.00  25 kg   1.6000/kg
+    rice           2  Valley    25kg  45.00  25 kg   1.8000/kg
+
+    """
+  stderr = "packs: offers, line 4: price: \"1,250.00\" isn't a price above 0, such as 12.50\n"
+  with_tool(() => {
+    write_file("ingredients", "ingredient,unit\nrice,kg\n")
+    write_file("offers", sheet)
+    expect run_command("rank ingredients offers") == CommandResult { exit_code: 1, stdout, stderr }
+  })
+}
+
+test "an ingredient isn't joined to a cell with no heading" with scenarios {
+  stdout = """
+    ingredient  need   supplier  pack  cases  usable   cost
+    flour 00    30 kg  Harbor    25kg      2  50 kg   64.00
+    total                                             64.00
+
+    """
+  with_tool(() => {
+    write_file("ingredients", "ingredient,unit\nflour 00,kg\n")
+    write_file("offers", "ingredient,,supplier,pack,price\nflour 00,10442,Harbor,25kg,32.00\n")
+    write_file("needs", "ingredient,,need\nflour 00,10442,30kg\n")
+    expect run_command("order ingredients offers needs") == CommandResult { stdout }
+  })
+}
+
 test "a broken row stops the command, and doesn't hide the rows below it" with scenarios {
   (file, sheet) = each(
     ("offers", "ingredient,supplier,pack,price\ncream,A,1,5l,9\ncream,B,1l,5"),
