@@ -20,6 +20,7 @@
 6. A worse buy is never ranked above a better one, and no offer drops out without a word.
 7. Ditto marks never make a row vanish without my being told.
 8. A listed grade is never counted as a pack, and a yield that may be a fraction is never guessed.
+9. Names come out as I wrote them, whatever is in the next column.
 
 ## Other rules
 - In a code, capitals and spaces between the parts don't matter, nor do periods in a unit. A period in a number is always a decimal point, so `1.000g` is one gram.
@@ -36,5 +37,5 @@
 - Ingredient names and headings match in any case. A name that's listed twice, an unknown column, a cell with no heading or a bad cell in the sheet of ingredients stops the command. The other sheets may have extra columns.
 - A cell with a line break and at least as many commas as the row of headings is taken for ditto marks (`"`), and stops the command. Blank headings count, and the headings' own cells are checked too.
 - Three marks on one line, or marks in a short row, swallow fewer commas. So a row also stops the command if, among its cells that have a comma or a line break at both ends, one holds a line break and one starts or ends with a comma.
-- A number can't have a comma. An unquoted `1,250.00` that spills into a column with no heading is read as one cell, and so is refused.
+- A number can't have a comma. An unquoted `1,250.00` that spills into a column with no heading is read as one cell, and so is refused. So is a pack, a need or a price that ends in a digit, directly before such a cell that starts with one, unless it's a price that ends in a point and two digits.
 - Amounts are printed to at most 3 places and unit prices to 4, rounded to the nearest. A small one gets more places, to keep three significant digits. Ranks and orders use the exact values.

@@ -94,6 +94,7 @@ fn parse_csv(text: Str) -> Sheet {
 fn whole_cell(reader: csv.Reader, index: Size) -> Text {
   var cell = copy reader.row[index]
   for next in index + 1..reader.row.size {
+    if is_complete(reader.names[index], cell) { break }
     rest = reader.row[next]
     is_between_digits =
       (cell.bytes.last(), rest.bytes.first()) is (some('0'..='9'), some('0'..='9'))
@@ -102,6 +103,16 @@ fn whole_cell(reader: csv.Reader, index: Size) -> Text {
   }
 
   cell
+}
+
+// True if the next cell can't be the rest of this one. A name isn't a number, and a price ends with
+// its cents.
+fn is_complete(column: Str, cell: Str) -> Bool {
+  match column {
+    "ingredient" | "supplier" => true
+    "price" => cell.last_bytes(3).bytes is ['.', '0'..='9', '0'..='9']
+    else => false
+  }
 }
 
 // Returns none for an empty cell or a missing column.
