@@ -1,8 +1,7 @@
 # Notes
 
 ## Open questions
-- **Is a grade ever followed by a weight?** `16/20x5lb` is read as 16 packs of 20 items of 5 lb, and `16/20lb` as 16 items of 20 lb, since only the last slash before a count of pieces is checked. The first is also how the old formatter writes real nesting.
-- **May a cell that starts and ends with a line break be refused?** It's read as a note with blank lines around it. Two short rows can make the same cell, if one ends with a ditto mark and the next starts with one, and then the second row is lost.
+- **May stock leave out its unit?** `have` is a pack code, so `6x400` and `25` are in the ingredient's `bare_unit`, although a need has to name its unit. A cook who writes `3` for three cases gets 3 of that unit.
 
 ## Rules that must always hold
 1. Weight and volume are never compared unless I've supplied a density.
@@ -14,22 +13,31 @@
 7. Ditto marks never make a row vanish without my being told.
 8. A listed grade is never counted as a pack, and a yield that may be a fraction is never guessed.
 9. Names come out as I wrote them, whatever is in the next column.
+10. With `buy`, my stock and my order together cover the sum of every need that wasn't reported, even if everything comes in at its low end, and no case could be taken off.
+11. No allowed way of covering a shortfall costs less. A way is allowed if it uses one offer, or two with at most 20 cases of one of them.
+12. Every case that's bought appears once, under its own supplier, and the subtotals add up to the total.
 
 ## Other rules
 - The shorthand is as README.md gives it. Offers are ranked by usable price unless `--by quantity` is given, volumes are US measures, and every price is for one case.
 - A slash means nesting, but a code that ends in halves, thirds, quarters or eighths of a unit (`1/2gal`, `3/8lb`, `2/3-4lb`) is refused, and needs an x. So are 1/2 to 1/16 after another count (`40x1/5lb`). `1/5lb` and `20x2/5lb` are nesting.
 - In a code, capitals and spaces between the parts don't matter, nor do periods in a unit.
-- A grade from README.md's list is refused if it's a code's last count and its fixed size, in `ct` or with no unit. Earlier counts and a drained weight make no difference.
+- A grade from README.md's list is refused if it's a code's last count and its fixed size, in `ct` or with no unit. Earlier counts and a drained weight make no difference. With a weight it's nesting, as in `16/20lb` and `16/20x5lb`.
 - Counts and amounts are above zero, and so are prices and needs. An amount has at most 6 decimal places and a price 2. A number that doesn't fit is refused, never rounded.
 - Pieces come whole: `2.5dz` is accepted, and `2.5ct` isn't. But parts of usable pieces add up across cases, and the yield reduces a count too.
 - A drained weight needs its own unit of weight, and its `oz` is always a weight. If the size is a weight too, or a volume of an ingredient that has a density, neither end of the drained weight may be above the same end of the size. Otherwise it's believed: beside a count, beside a range, and beside a volume with no density.
 - If a pack gives a count and a drained weight, the count is used when pieces are wanted.
-- Tied offers keep the order of their sheet, and an order takes the first of them.
+- Tied offers keep the order of their sheet, and `order` takes the first of them.
 - A need has to name its unit, since `bare_unit` is only for pack codes. A need that's a range is covered to its high end.
-- Each row of needs is ordered by itself, from a single offer, even if two rows name one ingredient. The total leaves out needs that were reported.
-- `order` reports every offer that it can't read, but it only measures the offers of ingredients that are needed.
-- Ingredient names and headings match in any case. A name that's listed twice, an unknown column, a cell with no heading or a bad cell in the sheet of ingredients stops the command. The other sheets may have extra columns.
+- `order` buys each row of needs by itself, from a single offer, even if two rows name one ingredient. The total leaves out needs that were reported.
+- `order` and `buy` report every offer that they can't read. `order` only measures the offers of ingredients that are needed, and `buy` those of ingredients that are short.
+- `buy` adds up an ingredient's needs. If its readable rows are all weights, all volumes or all counts, everything for it is measured in the first one's unit. Otherwise it's in the ingredient's `unit`, even if some rows then can't be converted and are reported. A converted need keeps its widest range, and takes no yield.
+- Stock is a pack code for food as delivered, so it's checked, drained and trimmed like a case, and its rows add up. An empty cell is none, and so is a plain zero with any known unit or with none. `0x5kg` and `0-2kg` are reported, and a row that's reported counts for nothing.
+- Every row of stock is read, and has to name a listed ingredient even if it has none. It's only measured if the ingredient has a usable need.
+- The shortfall is the needs' high end less the stock's low end. If two ways to cover it cost the same, one offer beats two, and then the way with more cases of the earliest offer on which they differ wins.
+- If an ingredient is short and none of its offers can be used, each of its rows of needs is reported once, and it's in neither table.
+- `buy` lists ingredients by their first usable row of needs. Its order's lines follow the sheet of offers, but a supplier's are gathered under the first that's bought, whose spelling the subtotal takes. Problems are listed for offers, then needs, then stock.
+- Ingredients' names, suppliers' names and headings match in any case. An ingredient that's listed twice, an unknown column, a cell with no heading or a bad cell in the sheet of ingredients stops the command. The other sheets may have extra columns.
 - A cell with a line break and at least as many commas as the row of headings is taken for ditto marks (`"`), and stops the command. Blank headings count, and the headings' own cells are checked too.
-- Three marks on one line, or marks in a short row, swallow fewer commas. So a row also stops the command if, among its cells that have a comma or a line break at both ends, one holds a line break and one starts or ends with a comma.
-- A number can't have a comma. An unquoted `1,250.00` that spills into a column with no heading is read as one cell, and so is refused. So is a pack, a need or a price that ends in a digit, directly before such a cell that starts with one, unless it's a price that ends in a point and two digits. A number that spills into a named column can't be told from two cells.
+- Three marks on one line, or marks in a short row, swallow fewer commas. So a row also stops the command if, among its cells that have a comma or a line break at both ends, one holds a line break and one starts or ends with a comma. A note with blank lines around it is read.
+- A number can't have a comma. An unquoted `1,250.00` that spills into a column with no heading is read as one cell, and so is refused. So is a pack, a need, an amount of stock or a price that ends in a digit, directly before such a cell that starts with one, unless it's a price that ends in a point and two digits. A number that spills into a named column can't be told from two cells.
 - Amounts are printed to at most 3 places and unit prices to 4, rounded to the nearest. A small one gets more places, to keep three significant digits. Ranks and orders use the exact values.
