@@ -68,6 +68,17 @@ fn Range.inverse(self) -> Range {
   Range { low: @high.inverse(), high: @low.inverse() }
 }
 
+fn Range.plus(self, other: Range) -> Range {
+  Range { low: @low.plus(other.low), high: @high.plus(other.high) }
+}
+
+// Adds up the low ends and the high ends. Returns none if there's nothing to add.
+pub fn total(amounts: [Range]) -> Range? {
+  var sum: Range? = none
+  for amount in amounts { sum = sum?.plus(amount) else amount }
+  sum
+}
+
 // Writes "9-11", or "9" for a fixed number. Ends that differ are both shown, even if they round
 // alike.
 pub fn Range.written(self, write: fn(Ratio) -> Text) -> Text {

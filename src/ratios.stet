@@ -67,6 +67,25 @@ pub fn Ratio.inverse(self) -> Ratio { Ratio { top: @bottom, bottom: @top } }
 
 pub fn Ratio.over(self, other: Ratio) -> Ratio { @times(other.inverse()) }
 
+pub fn Ratio.plus(self, other: Ratio) -> Ratio {
+  // A long sum has only a few different bottoms. Multiplying by each just once keeps it short.
+  scale = Ratio { top: @bottom, bottom: other.bottom }.divided()
+  if scale.remainder.is_zero() {
+    return Ratio { top: @top.add(other.top.mul(scale.quotient)), bottom: @bottom }
+  }
+
+  Ratio {
+    top: @top.mul(other.bottom).add(other.top.mul(@bottom)),
+    bottom: @bottom.mul(other.bottom),
+  }
+}
+
+// Returns none if nothing is left.
+pub fn Ratio.minus(self, other: Ratio) -> Ratio? {
+  top = try @top.mul(other.bottom).checked_sub(other.top.mul(@bottom))
+  if top.is_zero() { none } else { Ratio { top, bottom: @bottom.mul(other.bottom) } }
+}
+
 pub fn Ratio.is_below(self, other: Ratio) -> Bool {
   claim result == less(self, other)
 

@@ -15,3 +15,16 @@ test "decimals divide exactly, where floats would come out a little over" {
 test "a product can outgrow an Int" {
   expect Ratio(1 << 62).times(Ratio(4)).to_fixed(1) == "18446744073709551616.0"
 }
+
+test "a sum or a difference is exact" {
+  (a, b, c, d) = (each(1..=6), each(1..=6), each(1..=6), each(1..=6))
+  expect Ratio(a, b).plus(Ratio(c, d)).to_fixed(9) == Ratio(a * d + c * b, b * d).to_fixed(9)
+  left = Ratio(a, b).minus(Ratio(c, d))?.to_fixed(9)
+  expect left == if a * d > c * b { Ratio(a * d - c * b, b * d).to_fixed(9) } else { none }
+}
+
+test "a long sum doesn't grow a long bottom" {
+  var sum = Ratio(1)
+  for _ in 0..300 { sum = sum.plus(Ratio(1, 3)).plus(Ratio(1, 10)) }
+  expect sum.to_fixed(1) == "131.0" and sum.bottom.decimal() == "30"
+}
