@@ -56,6 +56,14 @@ pub fn Measure.parse(text: Str) -> Measure {
   measure
 }
 
+// True for a plain zero, with or without a unit. It's no pack, but it's how people write "none".
+pub fn is_zero(text: Str) -> Bool {
+  var input = scan.new(text)
+  number = Millionths.read(eat_run(edit input, number_chars))
+  unit = WrittenUnit.read(input.eat_while(unit_chars))
+  number == 0 and unit is not none and input.is_at_end()
+}
+
 data Level { count: Count, has_slash: Bool }
 
 const kitchen_fractions: List<(Count, Number)> = [

@@ -1,0 +1,48 @@
+// Returns the usable grams of beans, and each problem with its line.
+fn beans_in(rows: Str) -> (Text, List<Text>) {
+  known = Ingredients.parse("ingredient,unit,bare_unit,yield_percent\nbeans,kg,g,80\nrice,kg,,")
+  stock = Stock.parse("Ingredient,Have\n{rows}", known)
+  var problems = copy stock.unread
+  grams = stock.usable(known.all()[0], :weight, edit problems)
+  shown = grams?.written(end => end.to_fixed(1)) else "none"
+  (shown, problems.map(problem => "{problem.line} {problem.reason}"))
+}
+
+test "stock is drained and trimmed like a case, and its rows add up" {
+  expect beans_in("beans,5x400g (dr 240g)") == ("960.0", [])
+  expect beans_in("beans,4.5-5.5kg\nrice,1kg\nBEANS,2x500") == ("4400.0-5200.0", [])
+}
+
+test "an empty cell or a zero is none" {
+  cell = each("", " ", "0", "00", "0.0", ".0kg", "0 KG", "0oz", "0 fl. oz.", "0#", "0ct")
+  expect beans_in("beans,{cell}") == ("none", [])
+}
+
+test "a row that can't be used counts for nothing, and is reported" {
+  (row, reason) = each(
+    ("beans,1l", "without the ingredient's density"),
+    ("beans,12oz", "the ingredient's form is needed"),
+    ("beans,1/2lb", "like 0.5gal"),
+    ("beans,16/20ct", "if it really is nesting"),
+    ("beans,0x5kg", "a count or an amount is zero"),
+    ("beans,0-2kg", "a count or an amount is zero"),
+    ("beans,0 sacks", "a count or an amount is zero"),
+    ("beans,kg", "a number is missing or malformed"),
+    ("beans,-1kg", "a number is missing or malformed"),
+    ("tofu,0", "isn't in the sheet of ingredients"),
+    (",1kg", "ingredient: can't be empty"),
+  )
+  (grams, problems) = beans_in("beans,1kg\n{row}")
+  expect grams == "800.0"
+  expect problems is [problem] and problem.starts_with("3 ") and problem.ends_with(reason)
+}
+
+test "a decimal comma isn't taken for a zero" {
+  known = Ingredients.parse("ingredient,unit\nrice,kg")
+  expect Stock.parse("ingredient,have,\nrice,0,5kg", known).unread.size == 1
+}
+
+test "another ingredient's stock is read, but isn't measured" {
+  expect beans_in("rice,1l\nrice,lots")
+    == ("none", ["3 have: \"lots\": a number is missing or malformed"])
+}
