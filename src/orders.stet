@@ -22,7 +22,10 @@ pub fn Order.of(quote: Quote, need: Ratio) -> Order {
   claim result.cents.value() == result.cases.value() * quote.offer.price.units
   claim costs_at_least(quote, need, result.cents.value())
 
-  cases = need.over(quote.usable.low).ceiling()
+  Order.of_cases(quote, need.over(quote.usable.low).ceiling())
+}
+
+pub fn Order.of_cases(quote: Quote, cases: Nat) -> Order {
   Order { quote, cases, cents: cases.mul(Nat.from_u64(u64(quote.offer.price.units))) }
 }
 
@@ -72,6 +75,9 @@ spec fn costs_at_least(quote: Quote, need: Ratio, cents: Int) -> Bool {
     }
   }
 }
+
+// Its offer's place in the sheet.
+pub fn Order.line(self) -> Size { @quote.offer.line }
 
 // The usable amount in all of the cases.
 pub fn Order.usable(self) -> Range {
