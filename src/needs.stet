@@ -33,6 +33,10 @@ spec fn states_a_need(row: Row, known: Ingredients) -> Bool {
     and is_clear(measure, ingredient.details)
 }
 
+pub fn Need.no_offer_problem(self) -> Problem {
+  Problem { line: @line, reason: "no offer of {@ingredient.name} can be used" }
+}
+
 pub data Needs { listed: List<Need> = [], unread: List<Problem> = [] }
 
 pub spec fn Needs.accounts_for(self, row: Row, known: Ingredients) -> Bool {

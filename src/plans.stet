@@ -110,10 +110,7 @@ pub fn Plan.of(needs: Needs, offered: Catalog) -> Plan {
     var left_out = List<Problem>()
     match Purchase.of(need, offered, edit left_out) {
       some(purchase) => purchases.push(purchase)
-      none => unmet.push(Problem {
-        line: need.line,
-        reason: "no offer of {need.ingredient.name} can be used",
-      })
+      none => unmet.push(need.no_offer_problem())
     }
 
     misfits.extend(left_out)
