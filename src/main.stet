@@ -4,6 +4,7 @@ import cli
 import io
 import printf
 import ./catalog { Catalog }
+import ./demands { Demands }
 import ./details { Details }
 import ./ingredients { Ingredients }
 import ./needs { Needs }
@@ -12,12 +13,15 @@ import ./plans { Plan }
 import ./rankings { Rankings }
 import ./reports { Report }
 import ./sheets { SheetError }
+import ./shopping { ShoppingList }
+import ./stock { Stock }
 
 // Works out what a case really holds, from pack size codes such as 4/6x400g.
 type Command =
   | read(codes: Codes, Lookup)  // show each code's nesting and totals
   | rank(ingredients: cli.File, offers: cli.File, Ranking)  // rank each ingredient's offers
   | order(ingredients: cli.File, offers: cli.File, needs: cli.File)  // work out whole cases
+  | buy(ingredients: cli.File, offers: cli.File, needs: cli.File, Buying)  // order what's short
 
 type Codes = List<Text> where it.size > 0
 
@@ -30,7 +34,12 @@ data Ranking {
   by: RankBy = :price,  // what puts an offer first
 }
 
+data Buying {
+  stock: cli.File?,  // the sheet of what's already in the kitchen
+}
+
 Command is cli.Cli
+Buying is cli.Cli { stock as "--stock STOCK" }
 Ranking is cli.Cli { by as "--by" }
 Lookup is cli.Cli { name as "--for NAME" }
 
@@ -61,6 +70,13 @@ fn run(command: Command) -> Report {
       offered = load(offers_file, text => Catalog.parse(text, known))
       needed = load(needs_file, text => Needs.parse(text, known))
       reports.order(Plan.of(needed, offered))
+    }
+    :buy(ingredients_file, offers_file, needs_file, buying) => {
+      known = load(ingredients_file, Ingredients.parse)
+      offered = load(offers_file, text => Catalog.parse(text, known))
+      needed = load(needs_file, text => Needs.parse(text, known))
+      held = buying.stock.map(file => load(file, text => Stock.parse(text, known))) else Stock {}
+      reports.buy(ShoppingList.of(Demands.of(needed), held, offered))
     }
   }
 }

@@ -10,6 +10,8 @@ import ./ranges { Range }
 import ./rankings { Rankings }
 import ./ratios { Ratio }
 import ./sheets { Problem }
+import ./shopping { Item, ShoppingList }
+import ./suppliers { Supplier }
 import ./units { Unit }
 
 // `problems` has a line for each code or row that had to be left out of the output.
@@ -114,6 +116,53 @@ pub fn order(plan: Plan) -> Report {
     output: unicode.format_table(rows, [:left, :left, :left, :left, :right, :left, :right]),
     problems: problem_lines("offers", plan.left_out) + problem_lines("needs", plan.unmet),
   }
+}
+
+pub fn buy(list: ShoppingList) -> Report {
+  Report {
+    output: "{amounts_table(list.items)}\n{suppliers_table(suppliers.gather(list.items))}",
+    problems: problem_lines("offers", list.left_out)
+      + problem_lines("needs", list.unmet)
+      + problem_lines("stock", list.uncounted),
+  }
+}
+
+fn amounts_table(items: [Item]) -> Text {
+  var rows: List<List<Text>> = [["ingredient", "need", "stock", "bought"]]
+  for item in items {
+    unit = item.demand.unit
+    rows.push([
+      item.demand.ingredient.name,
+      in_unit(item.demand.amount, unit),
+      item.in_stock.map(amount => in_unit(amount, unit)) else "-",
+      item.bought().map(amount => in_unit(amount, unit)) else "-",
+    ])
+  }
+
+  unicode.format_table(rows, [])
+}
+
+fn suppliers_table(gathered: [Supplier]) -> Text {
+  var rows: List<List<Text>> = [["supplier", "ingredient", "pack", "cases", "price", "cost"]]
+  for supplier in gathered {
+    for line in supplier.lines {
+      offer = line.order.quote.offer
+      rows.push([
+        offer.supplier,
+        line.ingredient,
+        offer.code.house_code,
+        line.order.cases.decimal(),
+        offer.price.text(),
+        ratios.with_point(line.order.cents, 2),
+      ])
+    }
+
+    subtotal = ratios.with_point(supplier.subtotal_cents(), 2)
+    rows.push([supplier.name, "subtotal", "", "", "", subtotal])
+  }
+
+  rows.push(["total", "", "", "", "", ratios.with_point(suppliers.total_cents(gathered), 2)])
+  unicode.format_table(rows, [:left, :left, :left, :right, :right, :right])
 }
 
 // Writes an amount that's in base units, as in "9-11 kg".

@@ -4,6 +4,7 @@ import ./demands { Demand, Demands }
 import ./mixes { Mix }
 import ./orders { Order }
 import ./ranges { Range }
+import ./ratios { Ratio }
 import ./sheets { Problem }
 import ./stock { Stock }
 
@@ -17,11 +18,15 @@ fn Item.of(
   offered: Catalog,
   edit left_out: List<Problem>,
 ) -> Item? {
-  most = demand.amount.high
-  lacking = if in_stock is some(held) { most.minus(held.low) } else { most }
-  shortfall = lacking else return Item { demand, in_stock, mix: none }
+  shortfall = shortfall_of(demand.amount, in_stock) else return Item { demand, in_stock, mix: none }
   quotes = offered.quotes(demand.ingredient, demand.unit.dimension, edit left_out)
   Item { demand, in_stock, mix: try mixes.cheapest(quotes, shortfall) }
+}
+
+// Returns none if the stock is enough, even at its least.
+fn shortfall_of(needed: Range, in_stock: Range?) -> Ratio? {
+  held = in_stock else return needed.high
+  needed.high.minus(held.low)
 }
 
 pub fn Item.orders(self) -> List<Order> { @mix?.orders() else [] }
