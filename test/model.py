@@ -1,11 +1,12 @@
 #!/usr/bin/env python3
-"""Compares every cell that rank and order print with a plain model, on a large random price list.
+"""Compares every cell that rank, order and buy print with a plain model, on a large random price list.
 
 The model never parses a code. It makes up each pack's numbers, and writes the code from them.
 An argument sets the number of ingredients, which have ten offers each on average.
 """
 
 import csv
+import itertools
 import math
 import os
 import random
@@ -37,7 +38,7 @@ GRADES = "13/15 16/20 21/25 26/30 31/35 31/40 36/40 41/50 51/60 61/70 71/90".spl
 
 Ingredient = namedtuple("Ingredient", "ingredient unit form bare_unit density piece_weight yield_percent")
 Measure = namedtuple("Measure", "amount unit")
-Offer = namedtuple("Offer", "line counts separators size drained cents")
+Offer = namedtuple("Offer", "line supplier counts separators size drained cents")
 rng = random.Random(1)
 
 
@@ -122,6 +123,7 @@ def random_offer(line):
     amount = rng.choice(["0.1", "2", "3", "4", "5", "8", "17", "20", "400", "2-3", "4.5-5.5", "20-25", "80-100"])
     return Offer(
         line,
+        supplier=in_any_case(f"dépôt {rng.randrange(40)}"),
         counts=rng.choices([1, 2, 3, 6, 12, 16], k=depth),
         separators=rng.choices("///xX×*", k=depth),
         size=Measure(amount, rng.choice(WRITTEN_UNITS)),
@@ -182,14 +184,15 @@ def save(name, header, rows):
         csv.writer(file).writerows([header, *rows])
 
 
-def check(arguments, expected_rows, left_out, unmet=()):
-    """`left_out` and `unmet` hold the line and the reason of each offer and need to be reported."""
+def check(arguments, expected_rows, left_out, unmet=(), uncounted=()):
+    """The last three hold the line and the reason of each offer, need and stock to be reported."""
     ran = subprocess.run([os.environ["PROGRAM"], *arguments], capture_output=True, encoding="utf-8")
     assert ran.returncode == 1, ran.stderr[-500:]
     for line, expected in zip(ran.stdout.splitlines()[1:], expected_rows, strict=True):
         assert re.split("  +", line) == expected, (line, expected)
 
     problems = [("offers", *p) for p in sorted(set(left_out))] + [("needs", *p) for p in unmet]
+    problems += [("stock", *p) for p in uncounted]
     for message, (sheet, line, reason) in zip(ran.stderr.splitlines(), problems, strict=True):
         assert message.startswith(f"packs: {sheet}, line {line}: "), (message, sheet, line)
         assert reason in message, (message, reason)
@@ -216,12 +219,16 @@ def check_rank(market, unread, options, key):
     check(["rank", "ingredients", "offers", *options], rows, left_out)
 
 
-def best_order(item, offers, need, left_out):
-    """Returns the cost of covering a need, and its row of the output."""
+def unit_of_need(item, need):
     if not need.unit:
         raise Refused("there's no unit")
     measured, _ = settle(item, need)
-    unit = {"weight": "wtoz", "volume": "floz"}[measured] if need.unit == "oz" else need.unit
+    return {"weight": "wtoz", "volume": "floz"}[measured] if need.unit == "oz" else need.unit
+
+
+def best_order(item, offers, need, left_out):
+    """Returns the cost of covering a need, and its row of the output."""
+    unit = unit_of_need(item, need)
     choices = []
     for offer, amounts in usable_offers(item, offers, unit, left_out):
         cases = math.ceil(max(ends(need.amount)) / min(amounts))
@@ -252,23 +259,130 @@ def check_order(market, unread):
     check(["order", "ingredients", "offers", "needs"], rows, left_out, unmet)
 
 
+def added_up(rows):
+    """Returns both ends of a sum, given the amounts that each row may turn out to be."""
+    return [sum(map(min, rows)), sum(map(max, rows))]
+
+
+def usable_needs(item, needs, unmet):
+    """Returns the unit that an ingredient is measured in, and each usable row's amounts by its line."""
+    readable = []
+    for line, need in needs:
+        try:
+            readable.append((line, need, unit_of_need(item, need)))
+        except Refused as reason:
+            unmet.append((line, str(reason)))
+    unit = readable[0][2] if len({kind(unit) for *_, unit in readable}) == 1 else item.unit
+    untrimmed, usable = item._replace(yield_percent=""), {}
+    for line, need, _ in readable:
+        try:
+            usable[line] = outcomes(untrimmed, Offer(line, "", [], [], need, None, 0), unit)
+        except Refused as reason:
+            unmet.append((line, str(reason)))
+    return unit, usable
+
+
+def best_mix(quotes, shortfall):
+    """Returns the cases to buy of each quote."""
+    least = [min(amounts) for _, amounts in quotes]
+    ways = [{only: math.ceil(shortfall / least[only])} for only in range(len(quotes))]
+    for few, many in itertools.permutations(range(len(quotes)), 2):
+        for cases in range(1, 21):
+            ways.append({few: cases, many: max(1, math.ceil((shortfall - cases * least[few]) / least[many]))})
+
+    def preference(way):
+        cents = sum(cases * quotes[index][0].cents for index, cases in way.items())
+        return cents, len(way), [-way.get(index, 0) for index in range(len(quotes))]
+
+    return [(*quotes[index], cases) for index, cases in min(ways, key=preference).items()]
+
+
+def supplier_rows(bought):
+    by_supplier, rows = {}, ["supplier ingredient pack cases price cost".split()]
+    for offer, item, cases in sorted(bought):
+        by_supplier.setdefault(offer.supplier.casefold(), []).append((offer, item, cases))
+    for lines in by_supplier.values():
+        for offer, item, cases in lines:
+            costs = [money(offer.cents), money(cases * offer.cents)]
+            rows.append([offer.supplier, item.ingredient, house_code(offer), str(cases), *costs])
+        rows.append([lines[0][0].supplier, "subtotal", money(sum(n * offer.cents for offer, _, n in lines))])
+    return [*rows, ["total", money(sum(cases * offer.cents for offer, _, cases in bought))]]
+
+
+def random_needs(items):
+    needs, rows = {item: [] for item in items}, []
+    for line, item in enumerate(rng.choices(items, k=2 * len(items)), start=2):
+        amount = rng.choice(["12", "4800", "18-21", "2.5", "0.5-300", "9000000000000"])
+        need = Measure(amount, rng.choice(WRITTEN_UNITS))
+        needs[item].append((line, need))
+        rows.append((in_any_case(item.ingredient), typed_measure(need)))
+    save("needs", ["ingredient", "need"], rows)
+    return needs
+
+
+def random_stock(items, uncounted):
+    stock, rows = {item: [] for item in items}, []
+    for line, item in enumerate(rng.choices(items, k=2 * len(items)), start=2):
+        lot, zero = random_offer(line), rng.choice(["", "0", typed_measure(Measure("0.0", "kg"))])
+        is_none = rng.random() < 0.2
+        rows.append((in_any_case(item.ingredient), zero if is_none else typed_code(lot)))
+        if not is_none:
+            file_pack(lot, stock[item], uncounted)
+    save("stock", ["ingredient", "have"], rows)
+    return stock
+
+
+def check_buy(market, unread):
+    left_out, unmet, uncounted, rows, bought = list(unread), [], [], {}, []
+    needs, stock = random_needs(list(market)), random_stock(list(market), uncounted)
+    for item, offers in market.items():
+        unit, usable = usable_needs(item, needs[item], unmet)
+        if not usable:
+            continue
+        needed = added_up(usable.values())
+        held = added_up([amounts for _, amounts in usable_offers(item, stock[item], unit, uncounted)])
+        mix = []
+        if needed[1] > held[0]:
+            quotes = usable_offers(item, offers, unit, left_out)
+            if not quotes:
+                unmet += [(line, f"no offer of {item.ingredient} can be used") for line in usable]
+                continue
+            mix = best_mix(quotes, needed[1] - held[0])
+        bought += [(offer, item, cases) for offer, _, cases in mix]
+        coming = added_up([[cases * amount for amount in amounts] for _, amounts, cases in mix])
+        cells = [shown(amounts, unit) if any(amounts) else "-" for amounts in (needed, held, coming)]
+        rows[min(usable)] = [item.ingredient, *cells]
+    tables = [*(rows[line] for line in sorted(rows)), [""], *supplier_rows(bought)]
+    arguments = ["buy", "ingredients", "offers", "needs", "--stock", "stock"]
+    check(arguments, tables, left_out, sorted(unmet), sorted(uncounted))
+
+
+def file_pack(offer, readable, unread):
+    if may_be_fraction(offer):
+        unread.append((offer.line, "may be a fraction"))
+    elif is_grade(offer):
+        unread.append((offer.line, "grade"))
+    else:
+        readable.append(offer)
+
+
 def main(size):
     items = [random_ingredient(number) for number in range(size)]
-    market, rows, unread = {item: [] for item in items}, [], []
+    market, rows, shared_rows, unread = {item: [] for item in items}, [], [], []
     for line, item in enumerate(rng.choices(items, k=10 * size), start=2):
         offer = random_offer(line)
         rows.append((in_any_case(item.ingredient), f"s{line}", typed_code(offer), money(offer.cents)))
-        if may_be_fraction(offer):
-            unread.append((line, "may be a fraction"))
-        elif is_grade(offer):
-            unread.append((line, "grade"))
-        else:
-            market[item].append(offer)
+        shared_rows.append((rows[-1][0], offer.supplier, *rows[-1][2:]))
+        file_pack(offer, market[item], unread)
     save("ingredients", Ingredient._fields, items)
     save("offers", ["ingredient", "supplier", "pack", "price"], rows)
     check_rank(market, unread, [], key=lambda offer, amounts: offer.cents / min(amounts))
     check_rank(market, unread, ["--by", "quantity"], key=lambda _, amounts: -min(amounts))
     check_order(market, unread)
+
+    # Until now each offer had a supplier of its own, which tells ties apart. buy needs some shared.
+    save("offers", ["ingredient", "supplier", "pack", "price"], shared_rows)
+    check_buy(market, unread)
 
 
 main(int(sys.argv[1]) if len(sys.argv) > 1 else 2000)
