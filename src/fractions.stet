@@ -19,6 +19,27 @@ pub spec fn Fraction.over(self, other: Fraction) -> Fraction {
   Fraction { top: @top * other.bottom, bottom: @bottom * other.top }
 }
 
+pub spec fn Fraction.plus(self, other: Fraction) -> Fraction {
+  opaque
+  Fraction { top: @top * other.bottom + other.top * @bottom, bottom: @bottom * other.bottom }
+}
+
+pub spec fn Fraction.minus(self, other: Fraction) -> Fraction {
+  opaque
+  Fraction { top: @top * other.bottom - other.top * @bottom, bottom: @bottom * other.bottom }
+}
+
+pub spec fn sum_of(parts: [Fraction]) -> Fraction {
+  last = parts.last() else return whole(0)
+  sum_of(parts[..parts.size - 1]).plus(last)
+}
+
+// True if they're the same number, in any terms.
+pub spec fn Fraction.equals(self, other: Fraction) -> Bool {
+  opaque
+  @bottom > 0 and other.bottom > 0 and @top * other.bottom == other.top * @bottom
+}
+
 // Both bottoms have to be above zero.
 pub spec fn Fraction.at_most(self, other: Fraction) -> Bool {
   @top * other.bottom <= other.top * @bottom
@@ -69,4 +90,45 @@ pub proof fn whole_products_keep_order(a: Int, b: Int, c: Int, d: Int) {
 
   claim a * c <= b * d
   claim (a * c < b * d) == (a < b or c < d)
+}
+
+pub proof fn sums_keep_order(
+  a: Fraction,
+  b: Fraction,
+  c: Fraction,
+  d: Fraction,
+  ac: Fraction,
+  bd: Fraction,
+) {
+  require rising(a, b) and rising(c, d) and ac.equals(a.plus(c)) and bd.equals(b.plus(d))
+
+  claim ac.at_most(bd)
+
+  prove a.plus(c).at_most(b.plus(d)) by {
+    prove a.top * b.bottom * (c.bottom * d.bottom) <= b.top * a.bottom * (c.bottom * d.bottom)
+    prove c.top * d.bottom * (a.bottom * b.bottom) <= d.top * c.bottom * (a.bottom * b.bottom)
+  }
+
+  order_carries(ac, a.plus(c), b.plus(d))
+  order_carries(ac, b.plus(d), bd)
+}
+
+pub proof fn order_carries(a: Fraction, b: Fraction, c: Fraction) {
+  require a.bottom > 0 and b.bottom > 0 and c.bottom > 0 and a.at_most(b) and b.at_most(c)
+
+  claim a.at_most(c)
+}
+
+// If `before` is the sum of some parts, and `after` adds one to it, then that's the sum of them
+// all.
+pub proof fn sum_grows(parts: [Fraction], before: Fraction, part: Fraction, after: Fraction) {
+  require before.equals(sum_of(parts)) and after.equals(before.plus(part))
+
+  claim after.equals(sum_of(parts + [part]))
+
+  prove sum_of(parts + [part]) == sum_of(parts).plus(part)
+  prove before.plus(part).equals(sum_of(parts).plus(part))
+
+  order_carries(after, before.plus(part), sum_of(parts).plus(part))
+  order_carries(sum_of(parts).plus(part), before.plus(part), after)
 }

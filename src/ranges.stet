@@ -1,5 +1,5 @@
 // A number that's only known to lie between two ends. A fixed number has equal ends.
-import ./fractions { Fraction }
+import ./fractions { Fraction, sum_grows, sum_of, sums_keep_order, whole }
 import ./ratios { Ratio, at_most, less, products_keep_order }
 
 pub type Range { pub readonly low: Ratio, pub readonly high: Ratio }
@@ -69,13 +69,54 @@ fn Range.inverse(self) -> Range {
 }
 
 fn Range.plus(self, other: Range) -> Range {
-  Range { low: @low.plus(other.low), high: @high.plus(other.high) }
+  claim every end: End { result.at(end).equals(@at(end).plus(other.at(end))) }
+
+  (low, high) = (@low.plus(other.low), @high.plus(other.high))
+  proof sums_keep_order(
+    @at(:low),
+    @at(:high),
+    other.at(:low),
+    other.at(:high),
+    low.value(),
+    high.value(),
+  )
+  Range { low, high }
+}
+
+// One end of an amount, or zero if there's none.
+pub spec fn end_of(amount: Range?, end: End) -> Fraction { amount?.at(end) else whole(0) }
+
+pub spec fn ends_of(amounts: [Range], end: End) -> [Fraction] {
+  amounts.map(amount => amount.at(end))
 }
 
 // Adds up the low ends and the high ends. Returns none if there's nothing to add.
 pub fn total(amounts: [Range]) -> Range? {
+  claim (result is none) == amounts.is_empty()
+  claim every end: End { end_of(result, end).equals(sum_of(ends_of(amounts, end))) }
+
   var sum: Range? = none
-  for amount in amounts { sum = sum?.plus(amount) else amount }
+  for index, amount in amounts {
+    invariant (sum is none) == (index == 0)
+    invariant every end: End {
+      end_of(sum, end).equals(sum_of(ends_of(amounts[..index], end)))
+    }
+
+    spec before = sum
+    sum = sum?.plus(amount) else amount
+    prove every end: End {
+      end_of(sum, end).equals(sum_of(ends_of(amounts[..index + 1], end)))
+    } by {
+      prove ends_of(amounts[..index + 1], end) == ends_of(amounts[..index], end) + [amount.at(end)]
+      sum_grows(
+        ends_of(amounts[..index], end),
+        end_of(before, end),
+        amount.at(end),
+        end_of(sum, end),
+      )
+    }
+  }
+
   sum
 }
 

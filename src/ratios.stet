@@ -68,6 +68,8 @@ pub fn Ratio.inverse(self) -> Ratio { Ratio { top: @bottom, bottom: @top } }
 pub fn Ratio.over(self, other: Ratio) -> Ratio { @times(other.inverse()) }
 
 pub fn Ratio.plus(self, other: Ratio) -> Ratio {
+  claim result.value().equals(@value().plus(other.value()))
+
   // A long sum has only a few different bottoms. Multiplying by each just once keeps it short.
   scale = Ratio { top: @bottom, bottom: other.bottom }.divided()
   if scale.remainder.is_zero() {
@@ -82,6 +84,9 @@ pub fn Ratio.plus(self, other: Ratio) -> Ratio {
 
 // Returns none if nothing is left.
 pub fn Ratio.minus(self, other: Ratio) -> Ratio? {
+  claim (result is none) == at_most(self, other)
+  claim if result is some(left) { left.value() == @value().minus(other.value()) }
+
   top = try @top.mul(other.bottom).checked_sub(other.top.mul(@bottom))
   if top.is_zero() { none } else { Ratio { top, bottom: @bottom.mul(other.bottom) } }
 }
