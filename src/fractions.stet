@@ -132,3 +132,30 @@ pub proof fn sum_grows(parts: [Fraction], before: Fraction, part: Fraction, afte
   order_carries(after, before.plus(part), sum_of(parts).plus(part))
   order_carries(sum_of(parts).plus(part), before.plus(part), after)
 }
+
+pub proof fn subtract_from_both_sides(a: Fraction, b: Fraction, c: Fraction) {
+  claim a.at_most(b.plus(c)) == a.minus(b).at_most(c)
+}
+
+pub proof fn factor_cancels(a: Int, b: Int, factor: Int) {
+  require factor > 0
+
+  claim (a * factor <= b * factor) == (a <= b)
+}
+
+pub proof fn multiples_add_up(a: Fraction, m: Int, n: Int, bound: Fraction) {
+  require a.bottom > 0
+
+  claim bound.at_most(a.times(whole(m)).plus(a.times(whole(n))))
+    == bound.at_most(a.times(whole(m + n)))
+
+  factor_cancels(bound.top * a.bottom, a.top * (m + n) * bound.bottom, a.bottom)
+}
+
+pub proof fn zero_adds_nothing(a: Fraction, zero: Fraction, bound: Fraction) {
+  require zero.top == 0 and zero.bottom > 0
+
+  claim bound.at_most(a.plus(zero)) == bound.at_most(a)
+
+  factor_cancels(bound.top * a.bottom, a.top * bound.bottom, zero.bottom)
+}

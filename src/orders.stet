@@ -68,7 +68,7 @@ pub fn cheapest(quotes: [Quote], need: Ratio) -> Order? {
 // Any number of cases. An `every` over Int would stop at 64 bits, and an order needn't.
 pub spec data Cases { count: Int }
 
-spec fn costs_at_least(quote: Quote, need: Ratio, cents: Int) -> Bool {
+pub spec fn costs_at_least(quote: Quote, need: Ratio, cents: Int) -> Bool {
   every cases: Cases {
     if covers(cases.count, quote.usable.low, need) {
       cases.count * quote.offer.price.units >= cents
