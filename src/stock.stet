@@ -1,10 +1,12 @@
 // The sheet of what the kitchen already has, sorted out by ingredient.
 import ./checked { CheckedPack }
 import ./contents
+import ./fractions { sum_of }
 import ./ingredients { Ingredient, Ingredients }
+import ./meaning { can_measure, usable_at }
 import ./packs
-import ./ranges { Range }
-import ./sheets { CellError, Problem, Row, Sheet }
+import ./ranges { End, Range, end_of }
+import ./sheets { CellError, Problem, Row, Sheet, is_reported }
 import ./units { Dimension }
 
 // One row's food, as it was delivered.
@@ -12,26 +14,71 @@ pub data Lot { line: Size, code: CheckedPack }
 
 pub data Stock { by_ingredient: Map<Text, List<Lot>> = Map(), unread: List<Problem> = [] }
 
+spec fn Lot.is_read_from(self, row: Row) -> Bool {
+  opaque
+  @line == row.line and row.cell("have") is some(cell) and checked.reads_as(cell, @code.pack)
+}
+
+spec fn says_none(row: Row) -> Bool {
+  opaque
+  cell = row.cell("have") else return true
+  packs.is_zero(cell)
+}
+
+spec fn Stock.lots_of(self, ingredient: Ingredient) -> [Lot] {
+  @by_ingredient.get(ingredient.name) else []
+}
+
+// True if the row is filed, as it was written, under the ingredient that it names.
+spec fn is_filed(row: Row, by_ingredient: Map<Text, List<Lot>>, known: Ingredients) -> Bool {
+  row.cell("ingredient") is some(name)
+    and known.find(name) is some(ingredient)
+    and by_ingredient.get(ingredient.name) is some(lots)
+    and any lot in lots { lot.is_read_from(row) }
+}
+
 const columns: [Str] = ["ingredient", "have"]
 
 pub fn Stock.parse(text: Str, known: Ingredients) -> Stock {
-  var stock = Stock {}
-  for row in Sheet.parse(text, required: columns).rows {
+  // Each row with some food is filed or reported. None is made up or counted twice.
+  claim if Sheet.parse(text, columns) returns sheet {
+    succeeds
+      and every row in sheet.rows {
+        says_none(row)
+          or is_filed(row, result.by_ingredient, known)
+          or is_reported(row.line, result.unread)
+      }
+      and result.by_ingredient.values().sum(lots => lots.size)
+        <= sheet.rows.count(row => not says_none(row))
+  }
+
+  rows = Sheet.parse(text, required: columns).rows
+  var by_ingredient = Map<Text, List<Lot>>(), unread = List<Problem>()
+  for index, row in rows {
+    invariant every done in rows[..index] {
+      says_none(done) or is_filed(done, by_ingredient, known) or is_reported(done.line, unread)
+    }
+
+    invariant by_ingredient.values().sum(lots => lots.size)
+      <= rows[..index].count(done => not says_none(done))
+
     (ingredient, held) = (known.named_in(row), Lot.from_row(row)) catch e {
-      stock.unread.push(Problem { line: row.line, reason: "{e}" })
+      unread.push(Problem { line: row.line, reason: "{e}" })
       continue
     }
 
-    if held is some(lot) {
-      stock.by_ingredient.get_or_insert(ingredient.name, []).push(lot)
-    }
+    if held is some(lot) { by_ingredient.get_or_insert(ingredient.name, []).push(lot) }
   }
 
-  stock
+  Stock { by_ingredient, unread }
 }
 
 // Returns none if the row says that there's nothing.
 fn Lot.from_row(row: Row) -> Lot? {
+  claim if succeeds {
+    if result is some(lot) { lot.is_read_from(row) and not says_none(row) } else { says_none(row) }
+  }
+
   cell = try row.cell("have")
   if packs.is_zero(cell) { return none }
   code = CheckedPack.read(cell) catch e {
@@ -41,6 +88,33 @@ fn Lot.from_row(row: Row) -> Lot? {
   Lot { line: row.line, code }
 }
 
+// True if `amount` is the exact sum of the ingredient's lots that can be measured.
+pub spec fn Stock.comes_to(
+  self,
+  amount: Range?,
+  ingredient: Ingredient,
+  wanted: Dimension,
+) -> Bool {
+  opaque
+  counted =
+    @lots_of(ingredient).filter(lot => can_measure(lot.code.pack, ingredient.details, wanted))
+  every end: End {
+    end_of(amount, end)
+      .equals(sum_of(counted.map(lot => usable_at(end, lot.code.pack, ingredient.details, wanted))))
+  }
+}
+
+pub spec fn Stock.misfits_are_reported(
+  self,
+  ingredient: Ingredient,
+  wanted: Dimension,
+  left_out: [Problem],
+) -> Bool {
+  every lot in @lots_of(ingredient) {
+    can_measure(lot.code.pack, ingredient.details, wanted) or is_reported(lot.line, left_out)
+  }
+}
+
 // Returns what's left of an ingredient's stock after draining and trimming, if it has any.
 pub fn Stock.usable(
   self,
@@ -48,8 +122,20 @@ pub fn Stock.usable(
   wanted: Dimension,
   edit left_out: List<Problem>,
 ) -> Range? {
+  claim @comes_to(result, ingredient, wanted)
+  claim @misfits_are_reported(ingredient, wanted, left_out)
+  claim (old left_out).is_prefix_of(left_out)
+
+  lots = try @by_ingredient.get(ingredient.name)
   var amounts = List<Range>()
-  for lot in try @by_ingredient.get(ingredient.name) {
+  for index, lot in lots {
+    invariant every end: End {
+      ranges.ends_of(amounts, end)
+        == lots[..index]
+          .filter(done => can_measure(done.code.pack, ingredient.details, wanted))
+          .map(done => usable_at(end, done.code.pack, ingredient.details, wanted))
+    }
+
     amount = contents.usable(lot.code.pack, ingredient.details, wanted) catch e {
       left_out.push(Problem { line: lot.line, reason: "have: \"{lot.code.house_code}\": {e}" })
       continue
