@@ -46,7 +46,13 @@ pub spec fn Mix.is_allowed(self, quotes: [Quote]) -> Bool {
 }
 
 // True if `few` cases of `a` can't be made up to the shortfall with `b` for less than `cents`.
-spec fn pair_costs_at_least(few: Int, a: Quote, b: Quote, shortfall: Fraction, cents: Int) -> Bool {
+pub spec fn pair_costs_at_least(
+  few: Int,
+  a: Quote,
+  b: Quote,
+  shortfall: Fraction,
+  cents: Int,
+) -> Bool {
   every many: Cases {
     if many.count >= 0 and shortfall.at_most(least_in(few, a, many.count, b)) {
       few * a.offer.price.units + many.count * b.offer.price.units >= cents

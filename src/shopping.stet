@@ -1,15 +1,93 @@
 // Decides what to buy of each ingredient, from its needs and its stock.
+part shopping_lemmas
+
 import ./catalog { Catalog }
 import ./demands { Demand, Demands }
+import ./fractions { Fraction, whole }
+import ./meaning { can_measure, usable_at }
 import ./mixes { Mix }
-import ./orders { Order }
-import ./ranges { Range }
+import ./offers { Offer, Quote }
+import ./orders { Cases, Order }
+import ./ranges { Range, end_of }
 import ./ratios { Ratio }
-import ./sheets { Problem }
+import ./sheets { Problem, is_reported }
 import ./stock { Stock }
 
 // `in_stock` is usable food. `mix` is none if that's enough.
 pub data Item { demand: Demand, in_stock: Range?, mix: Mix? }
+
+spec fn can_supply(offer: Offer, demand: Demand) -> Bool {
+  can_measure(offer.code.pack, demand.ingredient.details, demand.unit.dimension)
+}
+
+// This goes by the pack and the ingredient, and not by an amount that the code worked out.
+spec fn least_in(cases: Int, offer: Offer, demand: Demand) -> Fraction {
+  usable_at(:low, offer.code.pack, demand.ingredient.details, demand.unit.dimension)
+    .times(whole(cases))
+}
+
+spec fn is_short(demand: Demand, in_stock: Range?) -> Bool {
+  not demand.amount.at(:high).at_most(end_of(in_stock, :low))
+}
+
+// True if the stock and these cases hold the most that's needed, even if all are at their least.
+spec fn Item.is_enough(self, of_a: Int, a: Offer, of_b: Int, b: Offer) -> Bool {
+  opaque
+  coming = least_in(of_a, a, @demand).plus(least_in(of_b, b, @demand))
+  can_supply(a, @demand)
+    and can_supply(b, @demand)
+    and @demand.amount.at(:high).at_most(end_of(@in_stock, :low).plus(coming))
+}
+
+// True if the kitchen doesn't run short, and pays for no spare case.
+spec fn Item.is_just_enough(self) -> Bool {
+  opaque
+  mix = @mix else return not is_short(@demand, @in_stock)
+  (of_a, a) = (mix.first.cases.value(), mix.first.quote.offer)
+  (of_b, b) = (mix.second?.cases.value() else 0, mix.second?.quote.offer else a)
+  is_short(@demand, @in_stock)
+    and @is_enough(of_a, a, of_b, b)
+    and not @is_enough(of_a - 1, a, of_b, b)
+    and (of_b == 0 or not @is_enough(of_a, a, of_b - 1, b))
+}
+
+// True if it's bought from these offers in an allowed way, and no allowed way costs less.
+spec fn Item.is_cheapest_of(self, offered: [Offer]) -> Bool {
+  opaque
+  mix = @mix else return true
+  is_sold(mix.first, offered)
+    and (if mix.second is some(second) {
+      is_sold(second, offered) and min(mix.first.cases.value(), second.cases.value()) <= 20
+    })
+    and every a in offered {
+      every b in offered { @costs_at_least(a, b, mix.cost()) }
+    }
+}
+
+spec fn is_sold(order: Order, offered: [Offer]) -> Bool {
+  offered.has(order.quote.offer)
+    and order.cents.value() == order.cases.value() * order.quote.offer.price.units
+}
+
+spec fn Item.costs_at_least(self, a: Offer, b: Offer, cents: Int) -> Bool {
+  every few in 0..=20 {
+    every many: Cases {
+      if many.count >= 0 and @is_enough(few, a, many.count, b) {
+        few * a.price.units + many.count * b.price.units >= cents
+      }
+    }
+  }
+}
+
+spec fn misfits_are_reported(demand: Demand, offered: Catalog, left_out: [Problem]) -> Bool {
+  every offer in offered.offers_of(demand.ingredient) {
+    can_supply(offer, demand) or is_reported(offer.line, left_out)
+  }
+}
+
+spec fn has_no_offer(demand: Demand, offered: Catalog) -> Bool {
+  every offer in offered.offers_of(demand.ingredient) { not can_supply(offer, demand) }
+}
 
 // Returns none if the ingredient is short and none of its offers can be used.
 fn Item.of(
@@ -18,13 +96,36 @@ fn Item.of(
   offered: Catalog,
   edit left_out: List<Problem>,
 ) -> Item? {
+  claim (result is none) == (is_short(demand, in_stock) and has_no_offer(demand, offered))
+  claim if result is some(item) {
+    identical(item.demand, demand)
+      and identical(item.in_stock, in_stock)
+      and item.is_just_enough()
+      and item.is_cheapest_of(offered.offers_of(demand.ingredient))
+  }
+
+  claim (old left_out).is_prefix_of(left_out)
+  claim if is_short(demand, in_stock) {
+    misfits_are_reported(demand, offered, left_out)
+  } else {
+    left_out == old left_out
+  }
+
   shortfall = shortfall_of(demand.amount, in_stock) else return Item { demand, in_stock, mix: none }
   quotes = offered.quotes(demand.ingredient, demand.unit.dimension, edit left_out)
-  Item { demand, in_stock, mix: try mixes.cheapest(quotes, shortfall) }
+  item = Item { demand, in_stock, mix: try mixes.cheapest(quotes, shortfall) }
+  proof best_mix_is_just_enough(item, quotes, shortfall.value())
+  proof best_mix_is_cheapest(item, offered.offers_of(demand.ingredient), quotes, shortfall.value())
+  item
 }
 
 // Returns none if the stock is enough, even at its least.
 fn shortfall_of(needed: Range, in_stock: Range?) -> Ratio? {
+  claim (result is none) == needed.at(:high).at_most(end_of(in_stock, :low))
+  claim if result is some(shortfall) {
+    shortfall.value() == needed.at(:high).minus(end_of(in_stock, :low))
+  }
+
   held = in_stock else return needed.high
   needed.high.minus(held.low)
 }
@@ -42,7 +143,46 @@ pub data ShoppingList {
   uncounted: List<Problem>,
 }
 
+// True if it has the stock that the sheet gives, and buys the rest at the best price.
+spec fn Item.is_right(self, held: Stock, offered: Catalog) -> Bool {
+  held.comes_to(@in_stock, @demand.ingredient, @demand.unit.dimension)
+    and @is_just_enough()
+    and @is_cheapest_of(offered.offers_of(@demand.ingredient))
+}
+
+// True if it's listed, or else each of its rows is reported because no offer can supply it.
+spec fn is_answered(demand: Demand, offered: Catalog, items: [Item], unmet: [Problem]) -> Bool {
+  (any item in items { item.demand == demand })
+    or (has_no_offer(demand, offered)
+      and every need in demand.rows { is_reported(need.line, unmet) })
+}
+
 pub fn ShoppingList.of(wanted: Demands, held: Stock, offered: Catalog) -> ShoppingList {
+  claim every item in result.items {
+    wanted.listed.has(item.demand) and item.is_right(held, offered)
+  }
+
+  claim every demand in wanted.listed { is_answered(demand, offered, result.items, result.unmet) }
+
+  // Nothing is bought twice.
+  claim every name: Text {
+    result.items.count(item => item.demand.ingredient.name == name)
+      <= wanted.listed.count(demand => demand.ingredient.name == name)
+  }
+
+  // What can't be measured is reported, and so is what couldn't be read.
+  claim every item in result.items {
+    item.mix is none or misfits_are_reported(item.demand, offered, result.left_out)
+  }
+
+  claim every demand in wanted.listed {
+    held.misfits_are_reported(demand.ingredient, demand.unit.dimension, result.uncounted)
+  }
+
+  claim offered.unread.is_prefix_of(result.left_out)
+    and wanted.unusable.is_prefix_of(result.unmet)
+    and held.unread.is_prefix_of(result.uncounted)
+
   var items = List<Item>()
   var left_out = copy offered.unread, unmet = copy wanted.unusable, uncounted = copy held.unread
   for demand in wanted.listed {
