@@ -119,6 +119,10 @@ pub fn order(plan: Plan) -> Report {
 }
 
 pub fn buy(list: ShoppingList) -> Report {
+  claim every problem in list.left_out { result.problems.has(problem_line("offers", problem)) }
+  claim every problem in list.unmet { result.problems.has(problem_line("needs", problem)) }
+  claim every problem in list.uncounted { result.problems.has(problem_line("stock", problem)) }
+
   Report {
     output: "{amounts_table(list.items)}\n{suppliers_table(suppliers.gather(list.items))}",
     problems: problem_lines("offers", list.left_out)
