@@ -108,15 +108,6 @@ pub proof fn sums_keep_order(
     prove a.top * b.bottom * (c.bottom * d.bottom) <= b.top * a.bottom * (c.bottom * d.bottom)
     prove c.top * d.bottom * (a.bottom * b.bottom) <= d.top * c.bottom * (a.bottom * b.bottom)
   }
-
-  order_carries(ac, a.plus(c), b.plus(d))
-  order_carries(ac, b.plus(d), bd)
-}
-
-pub proof fn order_carries(a: Fraction, b: Fraction, c: Fraction) {
-  require a.bottom > 0 and b.bottom > 0 and c.bottom > 0 and a.at_most(b) and b.at_most(c)
-
-  claim a.at_most(c)
 }
 
 // If `before` is the sum of some parts, and `after` adds one to it, then that's the sum of them
@@ -127,20 +118,10 @@ pub proof fn sum_grows(parts: [Fraction], before: Fraction, part: Fraction, afte
   claim after.equals(sum_of(parts + [part]))
 
   prove sum_of(parts + [part]) == sum_of(parts).plus(part)
-  prove before.plus(part).equals(sum_of(parts).plus(part))
-
-  order_carries(after, before.plus(part), sum_of(parts).plus(part))
-  order_carries(sum_of(parts).plus(part), before.plus(part), after)
 }
 
 pub proof fn subtract_from_both_sides(a: Fraction, b: Fraction, c: Fraction) {
   claim a.at_most(b.plus(c)) == a.minus(b).at_most(c)
-}
-
-pub proof fn factor_cancels(a: Int, b: Int, factor: Int) {
-  require factor > 0
-
-  claim (a * factor <= b * factor) == (a <= b)
 }
 
 pub proof fn multiples_add_up(a: Fraction, m: Int, n: Int, bound: Fraction) {
@@ -148,14 +129,10 @@ pub proof fn multiples_add_up(a: Fraction, m: Int, n: Int, bound: Fraction) {
 
   claim bound.at_most(a.times(whole(m)).plus(a.times(whole(n))))
     == bound.at_most(a.times(whole(m + n)))
-
-  factor_cancels(bound.top * a.bottom, a.top * (m + n) * bound.bottom, a.bottom)
 }
 
 pub proof fn zero_adds_nothing(a: Fraction, zero: Fraction, bound: Fraction) {
   require zero.top == 0 and zero.bottom > 0
 
   claim bound.at_most(a.plus(zero)) == bound.at_most(a)
-
-  factor_cancels(bound.top * a.bottom, a.top * bound.bottom, zero.bottom)
 }

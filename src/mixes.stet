@@ -105,16 +105,12 @@ pub fn cheapest(quotes: [Quote], shortfall: Ratio) -> Mix? {
   spec alone = best.cost()
   proof one_offer_covers(best.first.cases.value(), best.first.quote, best.first.quote, shortfall)
   for index, quote in quotes {
-    invariant best.leads(quotes, shortfall.value(), alone)
-    invariant every a in quotes[..index] {
-      top_ups_cost_at_least(20, a, quotes, shortfall.value(), best.cost())
-    }
-
     prove every b in quotes { pair_costs_at_least(0, quote, b, shortfall.value(), alone) } by {
       no_top_up_is_one_offer(quote, b, shortfall, alone)
     }
 
     for cases in 1..max_top_up + 1 {
+      // The best so far is allowed and covers the shortfall, and nothing that was tried is cheaper.
       invariant best.leads(quotes, shortfall.value(), alone)
       invariant every a in quotes[..index] {
         top_ups_cost_at_least(20, a, quotes, shortfall.value(), best.cost())

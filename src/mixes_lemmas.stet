@@ -32,7 +32,6 @@ proof fn one_offer_covers(cases: Int, a: Quote, unused: Quote, shortfall: Ratio)
   (in_a, in_unused) =
     (a.usable.at(:low).times(whole(cases)), unused.usable.at(:low).times(whole(0)))
   fractions.zero_adds_nothing(in_a, in_unused, shortfall.value())
-  covers_is_at_most(cases, a.usable.low, shortfall)
 }
 
 proof fn same_offer_adds_up(few: Int, many: Int, a: Quote, shortfall: Ratio) {
@@ -40,7 +39,6 @@ proof fn same_offer_adds_up(few: Int, many: Int, a: Quote, shortfall: Ratio) {
     == orders.covers(few + many, a.usable.low, shortfall)
 
   fractions.multiples_add_up(a.usable.at(:low), few, many, shortfall.value())
-  covers_is_at_most(few + many, a.usable.low, shortfall)
 }
 
 proof fn no_top_up_is_one_offer(a: Quote, b: Quote, shortfall: Ratio, cents: Int) {
@@ -125,24 +123,4 @@ proof fn none_is_cheaper(
   }
 
   offers_swap(of_a, a, of_b, b)
-  if of_a <= 20 {
-    pair_bound_applies(of_a, a, Cases { count: of_b }, b, shortfall, cents)
-  } else {
-    pair_bound_applies(of_b, b, Cases { count: of_a }, a, shortfall, cents)
-  }
-}
-
-proof fn pair_bound_applies(
-  few: Int,
-  a: Quote,
-  many: Cases,
-  b: Quote,
-  shortfall: Fraction,
-  cents: Int,
-) {
-  require pair_costs_at_least(few, a, b, shortfall, cents) and many.count >= 0
-
-  claim if shortfall.at_most(least_in(few, a, many.count, b)) {
-    few * a.offer.price.units + many.count * b.offer.price.units >= cents
-  }
 }

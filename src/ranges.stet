@@ -98,6 +98,8 @@ pub fn total(amounts: [Range]) -> Range? {
   var sum: Range? = none
   for index, amount in amounts {
     invariant (sum is none) == (index == 0)
+
+    // The sum may be in smaller terms than the spec's, so they're equal only in value.
     invariant every end: End {
       end_of(sum, end).equals(sum_of(ends_of(amounts[..index], end)))
     }
