@@ -25,6 +25,11 @@ spec fn says_none(row: Row) -> Bool {
   packs.is_zero(cell)
 }
 
+// A row that says "none" of an unknown ingredient is reported, and not skipped.
+spec fn is_skipped(row: Row, known: Ingredients) -> Bool {
+  says_none(row) and row.cell("ingredient") is some(name) and known.find(name) is not none
+}
+
 spec fn Stock.lots_of(self, ingredient: Ingredient) -> [Lot] {
   @by_ingredient.get(ingredient.name) else []
 }
@@ -44,23 +49,25 @@ pub fn Stock.parse(text: Str, known: Ingredients) -> Stock {
   claim if Sheet.parse(text, columns) returns sheet {
     succeeds
       and every row in sheet.rows {
-        says_none(row)
+        is_skipped(row, known)
           or is_filed(row, result.by_ingredient, known)
           or is_reported(row.line, result.unread)
       }
-      and result.by_ingredient.values().sum(lots => lots.size)
-        <= sheet.rows.count(row => not says_none(row))
+      and result.by_ingredient.values().sum(lots => lots.size) + result.unread.size
+        == sheet.rows.count(row => not is_skipped(row, known))
   }
 
   rows = Sheet.parse(text, required: columns).rows
   var by_ingredient = Map<Text, List<Lot>>(), unread = List<Problem>()
   for index, row in rows {
     invariant every done in rows[..index] {
-      says_none(done) or is_filed(done, by_ingredient, known) or is_reported(done.line, unread)
+      is_skipped(done, known)
+        or is_filed(done, by_ingredient, known)
+        or is_reported(done.line, unread)
     }
 
-    invariant by_ingredient.values().sum(lots => lots.size)
-      <= rows[..index].count(done => not says_none(done))
+    invariant by_ingredient.values().sum(lots => lots.size) + unread.size
+      == rows[..index].count(done => not is_skipped(done, known))
 
     (ingredient, held) = (known.named_in(row), Lot.from_row(row)) catch e {
       unread.push(Problem { line: row.line, reason: "{e}" })
@@ -75,6 +82,7 @@ pub fn Stock.parse(text: Str, known: Ingredients) -> Stock {
 
 // Returns none if the row says that there's nothing.
 fn Lot.from_row(row: Row) -> Lot? {
+  claim if says_none(row) { succeeds }
   claim if succeeds {
     if result is some(lot) { lot.is_read_from(row) and not says_none(row) } else { says_none(row) }
   }
