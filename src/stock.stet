@@ -45,19 +45,20 @@ spec fn is_filed(row: Row, by_ingredient: Map<Text, List<Lot>>, known: Ingredien
 const columns: [Str] = ["ingredient", "have"]
 
 pub fn Stock.parse(text: Str, known: Ingredients) -> Stock {
+  Stock.of(Sheet.parse(text, required: columns).rows, known)
+}
+
+fn Stock.of(rows: [Row], known: Ingredients) -> Stock {
   // Each row with some food is filed or reported. None is made up or counted twice.
-  claim if Sheet.parse(text, columns) returns sheet {
-    succeeds
-      and every row in sheet.rows {
-        is_skipped(row, known)
-          or is_filed(row, result.by_ingredient, known)
-          or is_reported(row.line, result.unread)
-      }
-      and result.by_ingredient.values().sum(lots => lots.size) + result.unread.size
-        == sheet.rows.count(row => not is_skipped(row, known))
+  claim every row in rows {
+    is_skipped(row, known)
+      or is_filed(row, result.by_ingredient, known)
+      or is_reported(row.line, result.unread)
   }
 
-  rows = Sheet.parse(text, required: columns).rows
+  claim result.by_ingredient.values().sum(lots => lots.size) + result.unread.size
+    == rows.count(row => not is_skipped(row, known))
+
   var by_ingredient = Map<Text, List<Lot>>(), unread = List<Problem>()
   for index, row in rows {
     invariant every done in rows[..index] {
