@@ -1,7 +1,7 @@
 # Notes
 
 ## Open questions
-- **May stock leave out its unit?** `have` is a pack code, so `6x400` and `25` are in the ingredient's `bare_unit`, although a need has to name its unit. A cook who writes `3` for three cases gets 3 of that unit.
+- **Should `rank` charge a light case the full budget?** `4x12-16lb` at 4.89 a pound is budgeted at 312.96, which is 6.52 a pound if 48 lb arrive. But that case is billed for 48 lb, and ranking it at 6.52 would put a fixed case at 5.50 a pound above it, against rule 6. So `rank` shows 312.96 and ranks it at 4.89. `order` and `buy` compare budgets, as the ticket says, so they may take the case at 5.50.
 
 ## Rules that must always hold
 1. Weight and volume are never compared unless I've supplied a density.
@@ -16,9 +16,11 @@
 10. With `buy`, my stock and my order together cover the sum of every need that wasn't reported, even if everything comes in at its low end, and no case could be taken off.
 11. No allowed way of covering a shortfall costs less. A way is allowed if it uses one offer, or two with at most 20 cases of one of them.
 12. Every case that's bought appears once, under its own supplier, and the subtotals add up to the total.
+13. A case that's within its label and the ingredient's details is never billed at more than the price that I'm shown, and that price is less than a cent above the most that I can be billed.
+14. A sheet with no `per` column gives exactly the answers that it gave before there was one.
 
 ## Other rules
-- The shorthand is as README.md gives it. Offers are ranked by usable price unless `--by quantity` is given, volumes are US measures, and every price is for one case.
+- The shorthand is as README.md gives it. Offers are ranked by usable price unless `--by quantity` is given, and volumes are US measures.
 - A slash means nesting, but a code that ends in halves, thirds, quarters or eighths of a unit (`1/2gal`, `3/8lb`, `2/3-4lb`) is refused, and needs an x. So are 1/2 to 1/16 after another count (`40x1/5lb`). `1/5lb` and `20x2/5lb` are nesting.
 - In a code, capitals and spaces between the parts don't matter, nor do periods in a unit.
 - A grade from README.md's list is refused if it's a code's last count and its fixed size, in `ct` or with no unit. Earlier counts and a drained weight make no difference. With a weight it's nesting, as in `16/20lb` and `16/20x5lb`.
@@ -26,12 +28,15 @@
 - Pieces come whole: `2.5dz` is accepted, and `2.5ct` isn't. But parts of usable pieces add up across cases, and the yield reduces a count too.
 - A drained weight needs its own unit of weight, and its `oz` is always a weight. If the size is a weight too, or a volume of an ingredient that has a density, neither end of the drained weight may be above the same end of the size. Otherwise it's believed: beside a count, beside a range, and beside a volume with no density.
 - If a pack gives a count and a drained weight, the count is used when pieces are wanted.
+- A `per` of `oz` is settled by the ingredient's `form`, as in a code, and not by the pack's unit. `bare_unit` never settles a `per`, and `cs.`, `cases`, `pound` and `/lb` are unreadable.
+- A case that's priced by a unit costs the written price times the most that it can hold before draining and trimming, rounded up to a cent. Pieces go by the high end of `piece_weight`, even beside a drained weight. That price has no upper limit.
+- A usable price is the case's price over what's usable in a case that's billed that much. If the price is by a unit, that's the fullest case.
 - Tied offers keep the order of their sheet, and `order` takes the first of them.
 - A need has to name its unit, since `bare_unit` is only for pack codes. A need that's a range is covered to its high end.
 - `order` buys each row of needs by itself, from a single offer, even if two rows name one ingredient. The total leaves out needs that were reported.
-- `order` and `buy` report every offer that they can't read. `order` only measures the offers of ingredients that are needed, and `buy` those of ingredients that are short.
+- `order` and `buy` report every offer that they can't read, including one with a bad `per`. `order` only measures and prices the offers of ingredients that are needed, and `buy` those of ingredients that are short.
 - `buy` adds up an ingredient's needs. If its readable rows are all weights, all volumes or all counts, everything for it is measured in the first one's unit. Otherwise it's in the ingredient's `unit`, even if some rows then can't be converted and are reported. A converted need keeps its widest range, and takes no yield.
-- Stock is a pack code for food as delivered, so it's checked, drained and trimmed like a case, and its rows add up. An empty cell is none, and so is a plain zero with any known unit or with none. `0x5kg` and `0-2kg` are reported, and a row that's reported counts for nothing.
+- Stock is a pack code for food as delivered, so it's checked, drained and trimmed like a case, and its rows add up. With no unit it's in the ingredient's `bare_unit`. An empty cell is none, and so is a plain zero with any known unit or with none. `0x5kg` and `0-2kg` are reported, and a row that's reported counts for nothing.
 - Every row of stock is read, and has to name a listed ingredient even if it has none. It's only measured if the ingredient has a usable need.
 - The shortfall is the needs' high end less the stock's low end. If two ways to cover it cost the same, one offer beats two, and then the way with more cases of the earliest offer on which they differ wins.
 - If an ingredient is short and none of its offers can be used, each of its rows of needs is reported once, and it's in neither table.
