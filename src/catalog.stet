@@ -1,5 +1,4 @@
 // The sheet of offers, sorted out by ingredient. Each offer that's left out gets a Problem.
-import ./contents
 import ./ingredients { Ingredient, Ingredients }
 import ./meaning { can_measure }
 import ./offers { Offer, Quote, is_quoted }
@@ -108,12 +107,12 @@ pub fn Catalog.quotes(
 
     invariant quotes.size == measurable(offered[..index], ingredient, wanted)
 
-    usable = contents.usable(offer.code.pack, ingredient.details, wanted) catch e {
+    quote = Quote.of(offer, ingredient.details, wanted) catch e {
       left_out.push(Problem { line: offer.line, reason: "pack: \"{offer.code.house_code}\": {e}" })
       continue
     }
 
-    quotes.push(Quote { offer, usable })
+    quotes.push(quote)
   }
 
   quotes

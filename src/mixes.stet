@@ -32,7 +32,7 @@ pub spec fn Mix.cost(self) -> Int { @first.cents.value() + (@second?.cents.value
 spec fn is_from(order: Order, quotes: [Quote]) -> Bool {
   quotes.has(order.quote)
     and order.cases.value() >= 1
-    and order.cents.value() == order.cases.value() * order.quote.offer.price.units
+    and order.cents.value() == order.cases.value() * order.quote.cents.value()
 }
 
 // True if it's one of these offers, or two with at most 20 cases of one, at their own prices.
@@ -55,7 +55,7 @@ pub spec fn pair_costs_at_least(
 ) -> Bool {
   every many: Cases {
     if many.count >= 0 and shortfall.at_most(least_in(few, a, many.count, b)) {
-      few * a.offer.price.units + many.count * b.offer.price.units >= cents
+      few * a.cents.value() + many.count * b.cents.value() >= cents
     }
   }
 }
@@ -146,7 +146,7 @@ fn with_top_up(few: TopUp, quote: Quote, quotes: [Quote], shortfall: Ratio) -> M
       quote,
       b,
       shortfall.value(),
-      few * quote.offer.price.units + bulk.cents.value(),
+      few * quote.cents.value() + bulk.cents.value(),
     )
   } by {
     rest_costs_at_least(few, quote, b, shortfall, rest, bulk.cents.value())

@@ -48,7 +48,7 @@ proof fn no_top_up_is_one_offer(a: Quote, b: Quote, shortfall: Ratio, cents: Int
 
   prove every many: Cases {
     if shortfall.value().at_most(least_in(0, a, many.count, b)) {
-      many.count * b.offer.price.units >= cents
+      many.count * b.cents.value() >= cents
     }
   } by {
     offers_swap(0, a, many.count, b)
@@ -78,11 +78,11 @@ proof fn rest_costs_at_least(
   require rest.value() == shortfall.value().minus(a.usable.at(:low).times(whole(few)))
   require orders.costs_at_least(b, rest, cents)
 
-  claim pair_costs_at_least(few, a, b, shortfall.value(), few * a.offer.price.units + cents)
+  claim pair_costs_at_least(few, a, b, shortfall.value(), few * a.cents.value() + cents)
 
   prove every many: Cases {
     if shortfall.value().at_most(least_in(few, a, many.count, b)) {
-      many.count * b.offer.price.units >= cents
+      many.count * b.cents.value() >= cents
     }
   } by {
     rest_is_covered(few, a, many.count, b, shortfall, rest)
@@ -119,7 +119,7 @@ proof fn none_is_cheaper(
   require every quote in quotes { top_ups_cost_at_least(20, quote, quotes, shortfall, cents) }
 
   claim if shortfall.at_most(least_in(of_a, a, of_b, b)) {
-    of_a * a.offer.price.units + of_b * b.offer.price.units >= cents
+    of_a * a.cents.value() + of_b * b.cents.value() >= cents
   }
 
   offers_swap(of_a, a, of_b, b)

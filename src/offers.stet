@@ -1,7 +1,9 @@
 // Suppliers' offers, and their ranking.
+import big { Nat }
 import ./checked { CheckedPack }
+import ./contents
 import ./details { Details }
-import ./fractions { decimal }
+import ./fractions { whole }
 import ./meaning { can_measure, usable_at }
 import ./ranges { Range }
 import ./ratios { Ratio }
@@ -37,13 +39,25 @@ pub fn Offer.from_row(row: Row) -> Offer {
   Offer { line: row.line, supplier: row.text("supplier"), code, price }
 }
 
-// An offer with the usable amount in one case, in the dimension that it's being compared in.
-pub data Quote { offer: Offer, usable: Range }
+// An offer with the price of one case, and the usable amount in it, in the dimension that it's
+// being compared in.
+pub data Quote { offer: Offer, cents: Nat, usable: Range } where not cents.is_zero()
 
 pub spec fn Quote.is_measured_in(self, wanted: Dimension, known: Details) -> Bool {
   can_measure(@offer.code.pack, known, wanted)
+    and @cents.value() == @offer.price.units
     and @usable.at(:low) == usable_at(:low, @offer.code.pack, known, wanted)
     and @usable.at(:high) == usable_at(:high, @offer.code.pack, known, wanted)
+}
+
+pub fn Quote.of(offer: Offer, known: Details, wanted: Dimension) -> Quote {
+  claim succeeds == can_measure(offer.code.pack, known, wanted)
+  claim if succeeds {
+    result.offer == offer and result.is_measured_in(wanted, known)
+  }
+
+  usable = contents.usable(offer.code.pack, known, wanted)
+  Quote { offer, cents: Nat.from_u64(u64(offer.price.units)), usable }
 }
 
 pub spec fn is_quoted(offer: Offer, quotes: [Quote]) -> Bool {
@@ -52,10 +66,11 @@ pub spec fn is_quoted(offer: Offer, quotes: [Quote]) -> Bool {
 
 // The price of one usable base unit. Its high end is for a case that comes in light.
 pub fn Quote.unit_price(self) -> Range {
-  claim result.at(:low) == decimal(@offer.price).over(@usable.at(:high))
-  claim result.at(:high) == decimal(@offer.price).over(@usable.at(:low))
+  spec price = whole(@cents.value()).over(whole(100))
+  claim result.at(:low) == price.over(@usable.at(:high))
+  claim result.at(:high) == price.over(@usable.at(:low))
 
-  Range.exactly(Ratio(@offer.price.units, 100)).over(@usable)
+  Range.exactly(Ratio.from_nat(@cents).over(Ratio(100))).over(@usable)
 }
 
 pub type RankBy =
@@ -99,7 +114,7 @@ fn Quote.beats(self, other: Quote, by: RankBy) -> Bool {
 
 fn Quote.merit(self, by: RankBy) -> Ratio {
   match by {
-    :price => @usable.low.over(Ratio(@offer.price.units))
+    :price => @usable.low.over(Ratio.from_nat(@cents))
     :quantity => @usable.low
   }
 }
@@ -110,7 +125,7 @@ spec fn is_better_buy(a: Quote, b: Quote, by: RankBy) -> Bool {
   food_in_a = a.usable.low.top.value() * b.usable.low.bottom.value()
   food_in_b = b.usable.low.top.value() * a.usable.low.bottom.value()
   match by {
-    :price => food_in_a * b.offer.price.units > food_in_b * a.offer.price.units
+    :price => food_in_a * b.cents.value() > food_in_b * a.cents.value()
     :quantity => food_in_a > food_in_b
   }
 }
@@ -127,7 +142,7 @@ proof fn buys_are_ordered(a: Quote, b: Quote, c: Quote, by: RankBy) {
 }
 
 spec fn merit_bottom(quote: Quote, by: RankBy) -> Int {
-  quote.usable.low.bottom.value() * if by is :price { quote.offer.price.units } else { 1 }
+  quote.usable.low.bottom.value() * if by is :price { quote.cents.value() } else { 1 }
 }
 
 proof fn fractions_are_ordered(a: (Int, Int), b: (Int, Int), c: (Int, Int)) {

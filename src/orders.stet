@@ -19,14 +19,14 @@ pub fn Order.of(quote: Quote, need: Ratio) -> Order {
     if fewer < result.cases.value() { not covers(fewer, quote.usable.low, need) }
   }
 
-  claim result.cents.value() == result.cases.value() * quote.offer.price.units
+  claim result.cents.value() == result.cases.value() * quote.cents.value()
   claim costs_at_least(quote, need, result.cents.value())
 
   Order.of_cases(quote, need.over(quote.usable.low).ceiling())
 }
 
 pub fn Order.of_cases(quote: Quote, cases: Nat) -> Order {
-  Order { quote, cases, cents: cases.mul(Nat.from_u64(u64(quote.offer.price.units))) }
+  Order { quote, cases, cents: cases.mul(quote.cents) }
 }
 
 // The kitchen doesn't run short, whatever the cases turn out to hold on average.
@@ -43,7 +43,7 @@ pub fn cheapest(quotes: [Quote], need: Ratio) -> Order? {
     quotes.has(order.quote)
       and covers(order.cases.value(), order.quote.usable.low, need)
       and not covers(order.cases.value() - 1, order.quote.usable.low, need)
-      and order.cents.value() == order.cases.value() * order.quote.offer.price.units
+      and order.cents.value() == order.cases.value() * order.quote.cents.value()
   }
 
   claim if result is some(order) {
@@ -70,9 +70,7 @@ pub spec data Cases { count: Int }
 
 pub spec fn costs_at_least(quote: Quote, need: Ratio, cents: Int) -> Bool {
   every cases: Cases {
-    if covers(cases.count, quote.usable.low, need) {
-      cases.count * quote.offer.price.units >= cents
-    }
+    if covers(cases.count, quote.usable.low, need) { cases.count * quote.cents.value() >= cents }
   }
 }
 

@@ -73,7 +73,7 @@ pub fn rank(rankings: Rankings) -> Report {
         "{index + 1}",
         quote.offer.supplier,
         quote.offer.code.house_code,
-        quote.offer.price.text(),
+        ratios.with_point(quote.cents, 2),
         in_unit(quote.usable, ingredient.unit),
         price_per(quote, ingredient.unit),
       ])
@@ -156,7 +156,7 @@ fn suppliers_table(gathered: [Supplier]) -> Text {
         line.ingredient,
         offer.code.house_code,
         line.order.cases.decimal(),
-        offer.price.text(),
+        ratios.with_point(line.order.quote.cents, 2),
         ratios.with_point(line.order.cents, 2),
       ])
     }
