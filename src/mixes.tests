@@ -1,4 +1,4 @@
-import ./offers { Offer, Price }
+import ./billing { Price }
 import ./samples { quote_by_weight }
 
 // Returns the cases that are bought of each offer.

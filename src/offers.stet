@@ -1,5 +1,6 @@
 // Suppliers' offers, and their ranking.
 import big { Nat }
+import ./billing { Money, Price }
 import ./checked { CheckedPack }
 import ./contents
 import ./details { Details }
@@ -9,9 +10,6 @@ import ./ranges { Range }
 import ./ratios { Ratio }
 import ./sheets { CellError, Row }
 import ./units { Dimension }
-
-pub type Money = Decimal(2)
-pub type Price = Money where it > 0
 
 // `line` is its place in the sheet, and `price` is for one case.
 pub data Offer { line: Size, supplier: Text, code: CheckedPack, price: Price }

@@ -1,4 +1,4 @@
-import ./offers { Price }
+import ./billing { Price }
 import ./samples { quote_by_weight }
 
 fn ordered(offered: [(Str, Price)], grams: Int) -> Text? {

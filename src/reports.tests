@@ -1,3 +1,4 @@
+import ./billing { Price }
 import ./samples { quote_by_weight }
 
 // True if the text's number is within half a percent of the exact one.
@@ -17,10 +18,7 @@ test "an amount of any size is printed close to its value" (
   expect is_close(printed, F64(top) / F64(bottom) / size_of(unit))
 }
 
-test "a usable price of any size is printed close to its value" (
-  grams: packs.Count,
-  price: offers.Price,
-) {
+test "a usable price of any size is printed close to its value" (grams: packs.Count, price: Price) {
   unit = each(Unit.g, Unit.kg, Unit.wtoz, Unit.lb)
   printed = price_per(quote_by_weight("{grams}x1g", price), unit)
   expect is_close(printed, F64(price.units) / 100.0 / F64(grams) * size_of(unit))

@@ -1,6 +1,7 @@
+import ./billing { Price }
 import ./checked { CheckedPack }
 import ./details { Details }
-import ./offers { Offer, Price, Quote }
+import ./offers { Offer, Quote }
 
 pub fn quote_by_weight(text: Str, price: Price) -> Quote {
   offer = Offer { line: 2, supplier: "Acme", code: CheckedPack.read(text), price }
