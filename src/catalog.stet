@@ -108,7 +108,7 @@ pub fn Catalog.quotes(
     invariant quotes.size == measurable(offered[..index], ingredient, wanted)
 
     quote = Quote.of(offer, ingredient.details, wanted) catch e {
-      left_out.push(Problem { line: offer.line, reason: "pack: \"{offer.code.house_code}\": {e}" })
+      left_out.push(Problem { line: offer.line, reason: "{e}" })
       continue
     }
 

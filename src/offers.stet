@@ -1,6 +1,6 @@
 // Suppliers' offers, and their ranking.
 import big { Nat }
-import ./billing { Money, Price }
+import ./billing { Money, Per, Price }
 import ./checked { CheckedPack }
 import ./contents
 import ./details { Details }
@@ -11,8 +11,8 @@ import ./ratios { Ratio }
 import ./sheets { CellError, Row }
 import ./units { Dimension }
 
-// `line` is its place in the sheet, and `price` is for one case.
-pub data Offer { line: Size, supplier: Text, code: CheckedPack, price: Price }
+// `line` is its place in the sheet, and `price` is for one `per`.
+pub data Offer { line: Size, supplier: Text, code: CheckedPack, price: Price, per: Per }
 
 pub spec fn Offer.is_read_from(self, row: Row) -> Bool {
   opaque
@@ -22,6 +22,7 @@ pub spec fn Offer.is_read_from(self, row: Row) -> Bool {
     and checked.reads_as(code, @code.pack)
     and row.cell("price") is some(price)
     and Money.read(price) == @price
+    and if row.cell("per") is some(per) { Per.read(per) == @per } else { @per is :case }
 }
 
 pub fn Offer.from_row(row: Row) -> Offer {
@@ -34,7 +35,9 @@ pub fn Offer.from_row(row: Row) -> Offer {
 
   price =
     row.value("price", "a price above 0, such as 12.50", text => Price.of(try Money.read(text)))
-  Offer { line: row.line, supplier: row.text("supplier"), code, price }
+  a_per = "case, cs, or a unit of weight or volume, such as lb, kg or gal"
+  per = row.optional("per", a_per, Per.read) else :case
+  Offer { line: row.line, supplier: row.text("supplier"), code, price, per }
 }
 
 // An offer with the price of one case, and the usable amount in it, in the dimension that it's
@@ -54,8 +57,15 @@ pub fn Quote.of(offer: Offer, known: Details, wanted: Dimension) -> Quote {
     result.offer == offer and result.is_measured_in(wanted, known)
   }
 
-  usable = contents.usable(offer.code.pack, known, wanted)
-  Quote { offer, cents: Nat.from_u64(u64(offer.price.units)), usable }
+  usable = contents.usable(offer.code.pack, known, wanted) catch e {
+    fail CellError { column: "pack", reason: "\"{offer.code.house_code}\": {e}" }
+  }
+
+  cents = billing.case_cents(offer.price, offer.per, offer.code.pack, known) catch e {
+    fail CellError { column: "per", reason: "\"{offer.code.house_code}\" can't be priced: {e}" }
+  }
+
+  Quote { offer, cents, usable }
 }
 
 pub spec fn is_quoted(offer: Offer, quotes: [Quote]) -> Bool {
