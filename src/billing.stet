@@ -2,9 +2,10 @@
 import big { Nat }
 import ./contents { Contents }
 import ./details { Details }
-import ./packs { Pack }
+import ./packs { Measure, Pack }
+import ./ranges { Range }
 import ./ratios { Ratio }
-import ./units { WrittenUnit }
+import ./units { Dimension, WrittenUnit }
 
 pub type Money = Decimal(2)
 pub type Price = Money where it > 0
@@ -34,4 +35,17 @@ pub fn case_cents(price: Price, per: Per, pack: Pack, known: Details) -> Nat {
   unit = known.settle_unit(written)
   net = known.convert(Contents.of(pack, known).net, unit.dimension)
   net.high.times(Ratio(price.units).over(Ratio.from_decimal(unit.base_units))).ceiling()
+}
+
+// Returns what's usable in a case whose net weight or volume is at its highest.
+pub fn usable_in_fullest(pack: Pack, known: Details, wanted: Dimension) -> Range {
+  size = Measure { ..pack.size, low: pack.size.high }
+
+  // Heavy pieces only make a case fuller if it's packed by count.
+  piece_grams = match (known.settle_unit(size.unit).dimension, known.piece_grams) {
+    (:count, some(grams)) => some(Range.exactly(grams.high))
+    else => known.piece_grams
+  }
+
+  contents.usable(Pack { ..pack, size }, Details { ..known, piece_grams }, wanted)
 }

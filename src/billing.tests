@@ -1,5 +1,3 @@
-import ./ranges { Range }
-
 test "a price is for a case, or for a unit of weight or volume" {
   expect Per.read(each("case", "Case", "cs", "CS")) == :case
   expect Per.read(each("lb", "Lbs.", "#")) == :unit(:clear(:lb))

@@ -763,3 +763,25 @@ test "an offer that can't be priced is reported if its ingredient is wanted" wit
     expect run_command("{command} ingredients offers needs").exit_code == 0
   })
 }
+
+test "rank knows that a light case costs less if it's billed by weight" with scenarios {
+  sheet = """
+    ingredient,supplier,pack,price,per
+    brisket,Summit,4x12-16lb,312.96,
+    brisket,Valley,50lb,5.50,lb
+    brisket,Harbor,4x12-16lb,4.89,lb
+    """
+  stdout = """
+    ingredient  rank  supplier  pack        price  usable    usable price
+    brisket        1  Harbor    4x12-16lb  312.96  48-64 lb  4.8900/lb
+    brisket        2  Valley    50lb       275.00  50 lb     5.5000/lb
+    brisket        3  Summit    4x12-16lb  312.96  48-64 lb  4.8900-6.5200/lb
+
+    """
+  with_tool(() => {
+    write_file("ingredients", "ingredient,unit\nbrisket,lb\n")
+    write_file("offers", sheet)
+    expect run_command("rank ingredients offers") == CommandResult { stdout }
+    expect run_command("rank ingredients offers --by quantity").stdout.contains("3  Harbor")
+  })
+}

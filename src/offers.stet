@@ -4,7 +4,7 @@ import ./billing { Money, Per, Price }
 import ./checked { CheckedPack }
 import ./contents
 import ./details { Details }
-import ./fractions { whole }
+import ./fractions { Fraction, whole }
 import ./meaning { can_measure, usable_at }
 import ./ranges { Range }
 import ./ratios { Ratio }
@@ -42,7 +42,12 @@ pub fn Offer.from_row(row: Row) -> Offer {
 
 // An offer with the price of one case, and the usable amount in it, in the dimension that it's
 // being compared in.
-pub data Quote { offer: Offer, cents: Nat, usable: Range } where not cents.is_zero()
+pub data Quote {
+  offer: Offer,
+  cents: Nat,
+  usable: Range,
+  in_fullest: Range?,  // what's usable in the fullest case, if the price is by a unit
+} where not cents.is_zero()
 
 pub spec fn Quote.is_measured_in(self, wanted: Dimension, known: Details) -> Bool {
   can_measure(@offer.code.pack, known, wanted)
@@ -65,20 +70,30 @@ pub fn Quote.of(offer: Offer, known: Details, wanted: Dimension) -> Quote {
     fail CellError { column: "per", reason: "\"{offer.code.house_code}\" can't be priced: {e}" }
   }
 
-  Quote { offer, cents, usable }
+  in_fullest: Range? = match offer.per {
+    :case => none
+    :unit(_) => billing.usable_in_fullest(offer.code.pack, known, wanted) catch _ {
+      panic("the pack was just measured")
+    }
+  }
+
+  Quote { offer, cents, usable, in_fullest }
 }
 
 pub spec fn is_quoted(offer: Offer, quotes: [Quote]) -> Bool {
   any quote in quotes { quote.offer == offer }
 }
 
-// The price of one usable base unit. Its high end is for a case that comes in light.
+// What's usable in a case that's billed the whole price.
+pub fn Quote.paid_for(self) -> read Range { @in_fullest else @usable }
+
+// The price of one usable base unit. A light case raises it only if it's billed the same.
 pub fn Quote.unit_price(self) -> Range {
   spec price = whole(@cents.value()).over(whole(100))
-  claim result.at(:low) == price.over(@usable.at(:high))
-  claim result.at(:high) == price.over(@usable.at(:low))
+  claim result.at(:low) == price.over(@paid_for().at(:high))
+  claim result.at(:high) == price.over(@paid_for().at(:low))
 
-  Range.exactly(Ratio.from_nat(@cents).over(Ratio(100))).over(@usable)
+  Range.exactly(Ratio.from_nat(@cents).over(Ratio(100))).over(@paid_for())
 }
 
 pub type RankBy =
@@ -122,7 +137,7 @@ fn Quote.beats(self, other: Quote, by: RankBy) -> Bool {
 
 fn Quote.merit(self, by: RankBy) -> Ratio {
   match by {
-    :price => @usable.low.over(Ratio.from_nat(@cents))
+    :price => @paid_for().low.over(Ratio.from_nat(@cents))
     :quantity => @usable.low
   }
 }
@@ -130,12 +145,16 @@ fn Quote.merit(self, by: RankBy) -> Ratio {
 // True if `a` is sure to give more food than `b` is, for the same money or in one case.
 spec fn is_better_buy(a: Quote, b: Quote, by: RankBy) -> Bool {
   opaque
-  food_in_a = a.usable.low.top.value() * b.usable.low.bottom.value()
-  food_in_b = b.usable.low.top.value() * a.usable.low.bottom.value()
+  food_in_a = least_food(a, by).top * least_food(b, by).bottom
+  food_in_b = least_food(b, by).top * least_food(a, by).bottom
   match by {
     :price => food_in_a * b.cents.value() > food_in_b * a.cents.value()
     :quantity => food_in_a > food_in_b
   }
+}
+
+spec fn least_food(quote: Quote, by: RankBy) -> Fraction {
+  if by is :price { quote.paid_for().at(:low) } else { quote.usable.at(:low) }
 }
 
 // Sorting needs this: if `a` beats `c`, then any `b` loses to `a` or beats `c`.
@@ -143,14 +162,14 @@ proof fn buys_are_ordered(a: Quote, b: Quote, c: Quote, by: RankBy) {
   claim not is_better_buy(a, c, by) or is_better_buy(a, b, by) or is_better_buy(b, c, by)
 
   fractions_are_ordered(
-    (a.usable.low.top.value(), merit_bottom(a, by)),
-    (b.usable.low.top.value(), merit_bottom(b, by)),
-    (c.usable.low.top.value(), merit_bottom(c, by)),
+    (least_food(a, by).top, merit_bottom(a, by)),
+    (least_food(b, by).top, merit_bottom(b, by)),
+    (least_food(c, by).top, merit_bottom(c, by)),
   )
 }
 
 spec fn merit_bottom(quote: Quote, by: RankBy) -> Int {
-  quote.usable.low.bottom.value() * if by is :price { quote.cents.value() } else { 1 }
+  least_food(quote, by).bottom * if by is :price { quote.cents.value() } else { 1 }
 }
 
 proof fn fractions_are_ordered(a: (Int, Int), b: (Int, Int), c: (Int, Int)) {
