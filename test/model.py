@@ -33,12 +33,13 @@ SPELLINGS = {
     "dz": ["doz", "dozen"],
 }
 FRACTIONS = {Fraction(top, bottom).as_integer_ratio() for bottom in (3, 8) for top in range(1, bottom)}
+PER_CASE, UNREADABLE_PERS = ["", "case", "cs"], ["ct", "dz", "box", "100g"]
 PORTIONS = {(1, bottom) for bottom in range(2, 17)}
 GRADES = "13/15 16/20 21/25 26/30 31/35 31/40 36/40 41/50 51/60 61/70 71/90".split()
 
 Ingredient = namedtuple("Ingredient", "ingredient unit form bare_unit density piece_weight yield_percent")
 Measure = namedtuple("Measure", "amount unit")
-Offer = namedtuple("Offer", "line supplier counts separators size drained cents")
+Offer = namedtuple("Offer", "line supplier counts separators size drained cents per paid_for", defaults=["", None])
 rng = random.Random(1)
 
 
@@ -94,6 +95,20 @@ def outcomes(item, offer, wanted):
     return [a * math.prod(offer.counts) * share / SIZES[wanted] for a in amounts]
 
 
+def priced(item, offer, wanted):
+    """Returns the offer with its case's price, and what may be usable in a case that's billed that."""
+    if offer.per in PER_CASE:
+        return offer._replace(paid_for=outcomes(item, offer, wanted))
+    unit, bills = unit_of_need(item, Measure("1", offer.per)), []
+    for amount, piece in itertools.product(offer.size.amount.split("-"), item.piece_weight.split("-")):
+        food, case = item._replace(piece_weight=piece), offer._replace(size=Measure(amount, offer.size.unit))
+        [net] = outcomes(food._replace(yield_percent=""), case._replace(drained=None), unit)
+        bills.append((net * offer.cents, food, case))
+    most = max(bill for bill, *_ in bills)
+    paid_for = [usable for bill, food, case in bills if bill == most for usable in outcomes(food, case, wanted)]
+    return offer._replace(cents=math.ceil(most), paid_for=paid_for)
+
+
 def may_be_fraction(offer):
     fractions = FRACTIONS | PORTIONS if len(offer.counts) > 1 else FRACTIONS
     return offer.separators[-1:] == ["/"] and (offer.counts[-1], ends(offer.size.amount)[0]) in fractions
@@ -136,8 +151,12 @@ def in_any_case(text):
     return rng.choice([text, text.upper()])
 
 
+def any_spelling(unit):
+    return rng.choice([unit, *SPELLINGS.get(unit, [])])
+
+
 def typed_measure(measure):
-    spelling = rng.choice([measure.unit, *SPELLINGS.get(measure.unit, [])])
+    spelling = any_spelling(measure.unit)
     return measure.amount + rng.choice(["", " "]) + in_any_case(spelling)
 
 
@@ -174,8 +193,8 @@ def shown(amounts, unit):
     return "-".join(rounded(end, 3).rstrip("0").rstrip(".") for end in extremes(amounts)) + f" {unit}"
 
 
-def usable_price(offer, amounts, unit):
-    prices = [Fraction(offer.cents, 100) / amount for amount in amounts]
+def usable_price(offer, unit):
+    prices = [Fraction(offer.cents, 100) / amount for amount in offer.paid_for]
     return "-".join(rounded(end, 4) for end in extremes(prices)) + f"/{unit}"
 
 
@@ -202,7 +221,8 @@ def usable_offers(item, offers, unit, left_out):
     quotes = []
     for offer in offers:
         try:
-            quotes.append((offer, outcomes(item, offer, unit)))
+            amounts = outcomes(item, offer, unit)
+            quotes.append((priced(item, offer, unit), amounts))
         except Refused as reason:
             left_out.append((offer.line, str(reason)))
     return quotes
@@ -214,7 +234,7 @@ def check_rank(market, unread, options, key):
         quotes = usable_offers(item, offers, item.unit, left_out)
         for rank, (offer, amounts) in enumerate(sorted(quotes, key=lambda quote: key(*quote)), start=1):
             sold = [f"s{offer.line}", house_code(offer), money(offer.cents)]
-            usable = [shown(amounts, item.unit), usable_price(offer, amounts, item.unit)]
+            usable = [shown(amounts, item.unit), usable_price(offer, item.unit)]
             rows.append([item.ingredient, str(rank), *sold, *usable])
     check(["rank", "ingredients", "offers", *options], rows, left_out)
 
@@ -362,27 +382,34 @@ def file_pack(offer, readable, unread):
         unread.append((offer.line, "may be a fraction"))
     elif is_grade(offer):
         unread.append((offer.line, "grade"))
+    elif offer.per in UNREADABLE_PERS:
+        unread.append((offer.line, "isn't case, cs, or a unit"))
     else:
         readable.append(offer)
 
 
-def main(size):
+def main(size, has_per):
+    columns = ["ingredient", "supplier", "pack", "price"] + (["per"] if has_per else [])
     items = [random_ingredient(number) for number in range(size)]
     market, rows, shared_rows, unread = {item: [] for item in items}, [], [], []
     for line, item in enumerate(rng.choices(items, k=10 * size), start=2):
-        offer = random_offer(line)
-        rows.append((in_any_case(item.ingredient), f"s{line}", typed_code(offer), money(offer.cents)))
+        offer, per_cell = random_offer(line), []
+        if has_per:
+            offer = offer._replace(per=rng.choice([*PER_CASE * 2, *WEIGHTS, *VOLUMES, "oz", *UNREADABLE_PERS]))
+            per_cell = [in_any_case(any_spelling(offer.per))]
+        rows.append((in_any_case(item.ingredient), f"s{line}", typed_code(offer), money(offer.cents), *per_cell))
         shared_rows.append((rows[-1][0], offer.supplier, *rows[-1][2:]))
         file_pack(offer, market[item], unread)
     save("ingredients", Ingredient._fields, items)
-    save("offers", ["ingredient", "supplier", "pack", "price"], rows)
-    check_rank(market, unread, [], key=lambda offer, amounts: offer.cents / min(amounts))
+    save("offers", columns, rows)
+    check_rank(market, unread, [], key=lambda offer, _: offer.cents / min(offer.paid_for))
     check_rank(market, unread, ["--by", "quantity"], key=lambda _, amounts: -min(amounts))
     check_order(market, unread)
 
     # Until now each offer had a supplier of its own, which tells ties apart. buy needs some shared.
-    save("offers", ["ingredient", "supplier", "pack", "price"], shared_rows)
+    save("offers", columns, shared_rows)
     check_buy(market, unread)
 
 
-main(int(sys.argv[1]) if len(sys.argv) > 1 else 2000)
+for has_per in (False, True):
+    main(int(sys.argv[1]) if len(sys.argv) > 1 else 2000, has_per)
