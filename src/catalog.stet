@@ -1,6 +1,5 @@
 // The sheet of offers, sorted out by ingredient. Each offer that's left out gets a Problem.
 import ./ingredients { Ingredient, Ingredients }
-import ./meaning { can_measure }
 import ./offers { Offer, Quote, is_quoted }
 import ./sheets { Problem, Row, Sheet, is_reported }
 import ./units { Dimension }
@@ -56,7 +55,7 @@ pub fn Catalog.parse(text: Str, known: Ingredients) -> Catalog {
   Catalog { by_ingredient, unread }
 }
 
-// An offer may be left out only if it can't be measured.
+// An offer may be left out only if it can't be measured or priced.
 pub spec fn is_quoted_or_reported(
   offer: Offer,
   ingredient: Ingredient,
@@ -64,7 +63,7 @@ pub spec fn is_quoted_or_reported(
   quotes: [Quote],
   left_out: [Problem],
 ) -> Bool {
-  if can_measure(offer.code.pack, ingredient.details, wanted) {
+  if offer.is_usable(ingredient.details, wanted) {
     is_quoted(offer, quotes)
   } else {
     is_reported(offer.line, left_out)
@@ -72,10 +71,11 @@ pub spec fn is_quoted_or_reported(
 }
 
 pub spec fn measurable(offered: [Offer], ingredient: Ingredient, wanted: Dimension) -> Int {
-  offered.count(offer => can_measure(offer.code.pack, ingredient.details, wanted))
+  offered.count(offer => offer.is_usable(ingredient.details, wanted))
 }
 
-// Measures each of an ingredient's offers in one dimension, so that they can be compared.
+// Measures and prices each of an ingredient's offers in one dimension, so that they can be
+// compared.
 pub fn Catalog.quotes(
   self,
   ingredient: Ingredient,

@@ -1,6 +1,6 @@
 // What a label means, worked out for one number at a time and with no arithmetic on ranges. Claims
 // hold the code to this, so it mustn't call the code that it checks.
-part meaning_lemmas
+part meaning_bills, meaning_lemmas
 
 import ./details { Details }
 import ./fractions {

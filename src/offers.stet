@@ -40,6 +40,16 @@ pub fn Offer.from_row(row: Row) -> Offer {
   Offer { line: row.line, supplier: row.text("supplier"), code, price, per }
 }
 
+// True if it can be both measured and priced.
+pub spec fn Offer.is_usable(self, known: Details, wanted: Dimension) -> Bool {
+  can_measure(@code.pack, known, wanted) and billing.can_price(@per, @code.pack, known)
+}
+
+// The price of one case in cents, by the offer as it was written.
+pub spec fn Offer.budget(self, known: Details) -> Int {
+  billing.budget(@price, @per, @code.pack, known)
+}
+
 // An offer with the price of one case, and the usable amount in it, in the dimension that it's
 // being compared in.
 pub data Quote {
@@ -50,14 +60,14 @@ pub data Quote {
 } where not cents.is_zero()
 
 pub spec fn Quote.is_measured_in(self, wanted: Dimension, known: Details) -> Bool {
-  can_measure(@offer.code.pack, known, wanted)
-    and @cents.value() == @offer.price.units
+  @offer.is_usable(known, wanted)
+    and @cents.value() == @offer.budget(known)
     and @usable.at(:low) == usable_at(:low, @offer.code.pack, known, wanted)
     and @usable.at(:high) == usable_at(:high, @offer.code.pack, known, wanted)
 }
 
 pub fn Quote.of(offer: Offer, known: Details, wanted: Dimension) -> Quote {
-  claim succeeds == can_measure(offer.code.pack, known, wanted)
+  claim succeeds == offer.is_usable(known, wanted)
   claim if succeeds {
     result.offer == offer and result.is_measured_in(wanted, known)
   }

@@ -2,7 +2,7 @@
 import big { Nat }
 import ./catalog { Catalog }
 import ./fractions { whole }
-import ./meaning { can_measure, usable_at }
+import ./meaning { usable_at }
 import ./needs { Need, Needs }
 import ./offers { Offer, Quote }
 import ./orders { Cases, Order }
@@ -13,20 +13,21 @@ import ./sheets { Problem, is_reported }
 spec fn is_enough(cases: Int, offer: Offer, need: Need) -> Bool {
   opaque
   (pack, known, wanted) = (offer.code.pack, need.ingredient.details, need.quantity.dimension)
-  can_measure(pack, known, wanted)
+  offer.is_usable(known, wanted)
     and need.quantity.amount.at(:high)
       .at_most(usable_at(:low, pack, known, wanted).times(whole(cases)))
 }
 
 spec fn can_supply(offer: Offer, need: Need) -> Bool {
-  can_measure(offer.code.pack, need.ingredient.details, need.quantity.dimension)
+  offer.is_usable(need.ingredient.details, need.quantity.dimension)
 }
 
 pub type Purchase { pub readonly need: Need, pub readonly order: Order }
   // The kitchen doesn't run short, and pays for no spare case.
   claim is_enough(@order.cases.value(), @order.quote.offer, @need)
   claim not is_enough(@order.cases.value() - 1, @order.quote.offer, @need)
-  claim @order.cents.value() == @order.cases.value() * @order.quote.offer.price.units
+  claim @order.cents.value()
+    == @order.cases.value() * @order.quote.offer.budget(@need.ingredient.details)
 
 // True if it's from one of these offers, and none of them covers the need for less.
 spec fn Purchase.is_best_of(self, offered: [Offer]) -> Bool {
@@ -37,7 +38,9 @@ spec fn Purchase.is_best_of(self, offered: [Offer]) -> Bool {
 
 spec fn costs_at_least(offer: Offer, need: Need, cents: Int) -> Bool {
   every cases: Cases {
-    if is_enough(cases.count, offer, need) { cases.count * offer.price.units >= cents }
+    if is_enough(cases.count, offer, need) {
+      cases.count * offer.budget(need.ingredient.details) >= cents
+    }
   }
 }
 
@@ -62,7 +65,7 @@ fn Purchase.of(need: Need, offered: Catalog, edit left_out: List<Problem>) -> Pu
   prove every quote in quotes { costs_at_least(quote.offer, need, order.cents.value()) } by {
     prove every cases: Cases {
       if is_enough(cases.count, quote.offer, need) {
-        cases.count * quote.offer.price.units >= order.cents.value()
+        cases.count * quote.offer.budget(need.ingredient.details) >= order.cents.value()
       }
     }
   }

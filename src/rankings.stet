@@ -6,7 +6,7 @@ import ./sheets { Problem, Row, is_reported }
 
 pub data Ranked { ingredient: Ingredient, quotes: List<Quote> }
 
-// True if each of the ingredient's offers is here, or is reported because it can't be measured.
+// True if each of the ingredient's offers is here, or is reported because it can't be used.
 spec fn Ranked.is_complete(self, offered: Catalog, left_out: [Problem]) -> Bool {
   every offer in offered.offers_of(@ingredient) {
     is_quoted_or_reported(offer, @ingredient, @ingredient.unit.dimension, @quotes, left_out)

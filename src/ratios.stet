@@ -106,6 +106,7 @@ pub fn Ratio.is_whole(self) -> Bool {
 // Returns the smallest whole number that's at least this.
 pub fn Ratio.ceiling(self) -> Nat {
   claim (result.value() - 1) * @bottom.value() < @top.value() <= result.value() * @bottom.value()
+  claim result.value() == @value().rounded_up()
 
   division = @divided()
   if division.remainder.is_zero() {

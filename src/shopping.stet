@@ -4,7 +4,7 @@ part shopping_lemmas
 import ./catalog { Catalog }
 import ./demands { Demand, Demands }
 import ./fractions { Fraction, whole }
-import ./meaning { can_measure, usable_at }
+import ./meaning { usable_at }
 import ./mixes { Mix }
 import ./offers { Offer, Quote }
 import ./orders { Cases, Order }
@@ -17,7 +17,7 @@ import ./stock { Stock }
 pub data Item { demand: Demand, in_stock: Range?, mix: Mix? }
 
 spec fn can_supply(offer: Offer, demand: Demand) -> Bool {
-  can_measure(offer.code.pack, demand.ingredient.details, demand.unit.dimension)
+  offer.is_usable(demand.ingredient.details, demand.unit.dimension)
 }
 
 // This goes by the pack and the ingredient, and not by an amount that the code worked out.
@@ -55,25 +55,28 @@ spec fn Item.is_just_enough(self) -> Bool {
 spec fn Item.is_cheapest_of(self, offered: [Offer]) -> Bool {
   opaque
   mix = @mix else return true
-  is_sold(mix.first, offered)
+  @is_sold(mix.first, offered)
     and (if mix.second is some(second) {
-      is_sold(second, offered) and min(mix.first.cases.value(), second.cases.value()) <= 20
+      @is_sold(second, offered) and min(mix.first.cases.value(), second.cases.value()) <= 20
     })
     and every a in offered {
       every b in offered { @costs_at_least(a, b, mix.cost()) }
     }
 }
 
-spec fn is_sold(order: Order, offered: [Offer]) -> Bool {
+spec fn Item.is_sold(self, order: Order, offered: [Offer]) -> Bool {
   offered.has(order.quote.offer)
-    and order.cents.value() == order.cases.value() * order.quote.offer.price.units
+    and order.cents.value()
+      == order.cases.value() * order.quote.offer.budget(@demand.ingredient.details)
 }
 
 spec fn Item.costs_at_least(self, a: Offer, b: Offer, cents: Int) -> Bool {
   every few in 0..=20 {
     every many: Cases {
       if many.count >= 0 and @is_enough(few, a, many.count, b) {
-        few * a.price.units + many.count * b.price.units >= cents
+        few * a.budget(@demand.ingredient.details)
+            + many.count * b.budget(@demand.ingredient.details)
+          >= cents
       }
     }
   }

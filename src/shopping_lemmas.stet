@@ -78,7 +78,7 @@ proof fn pair_bound_speaks_for_labels(
   prove every few in 0..=20 {
     every many: Cases {
       if many.count >= 0 and item.is_enough(few, a.offer, many.count, b.offer) {
-        few * a.offer.price.units + many.count * b.offer.price.units >= cents
+        few * a.cents.value() + many.count * b.cents.value() >= cents
       }
     }
   } by {
