@@ -3,9 +3,11 @@ import big { Nat }
 import ./contents { Contents }
 import ./details { Details }
 import ./fractions { decimal, rising, whole }
-import ./meaning { Delivery, bill_if, can_bill, fullest, may_be_packed }
+import ./meaning {
+  Delivery, bill_if, can_bill, can_measure, fullest, may_be_packed, usable_if_fullest,
+}
 import ./packs { Measure, Pack }
-import ./ranges { Range }
+import ./ranges { End, Range }
 import ./ratios { Ratio }
 import ./units { Dimension, WrittenUnit }
 
@@ -89,6 +91,12 @@ pub fn case_cents(price: Price, per: Per, pack: Pack, known: Details) -> Nat {
 
 // Returns what's usable in a case whose net weight or volume is at its highest.
 pub fn usable_in_fullest(pack: Pack, known: Details, wanted: Dimension) -> Range {
+  claim if can_measure(pack, known, wanted) {
+    succeeds and every end: End {
+      result.at(end) == usable_if_fullest(end, pack, known, wanted)
+    }
+  }
+
   size = Measure { ..pack.size, low: pack.size.high }
 
   // Heavy pieces only make a case fuller if it's packed by count.

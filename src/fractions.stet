@@ -96,6 +96,28 @@ pub proof fn over_turns_order(a: Fraction, b: Fraction, c: Fraction, d: Fraction
   claim rising(a.over(d), b.over(c))
 }
 
+// The quotients a/b and c/d, which are being compared.
+pub spec data Quotients { a: Fraction, b: Fraction, c: Fraction, d: Fraction }
+
+pub spec fn Quotients.are_rising(self) -> Bool { rising(@a.over(@b), @c.over(@d)) }
+
+pub spec fn Quotients.times(self, other: Quotients) -> Quotients {
+  Quotients {
+    a: @a.times(other.a),
+    b: @b.times(other.b),
+    c: @c.times(other.c),
+    d: @d.times(other.d),
+  }
+}
+
+pub proof fn quotients_keep_order(x: Quotients, y: Quotients) {
+  require x.are_rising() and y.are_rising()
+
+  claim x.times(y).are_rising()
+
+  times_keeps_order(x.a.over(x.b), x.c.over(x.d), y.a.over(y.b), y.c.over(y.d))
+}
+
 pub proof fn whole_products_keep_order(a: Int, b: Int, c: Int, d: Int) {
   require 0 < a <= b and 0 < c <= d
 

@@ -4,7 +4,8 @@ part meaning_bills, meaning_lemmas
 
 import ./details { Details }
 import ./fractions {
-  Fraction, between, decimal, over_turns_order, rising, times_keeps_order, whole,
+  Fraction, Quotients, between, decimal, over_turns_order, quotients_keep_order, rising,
+  times_keeps_order, whole,
 }
 import ./packs { Count, Measure, Number, Pack }
 import ./ranges { End }

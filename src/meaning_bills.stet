@@ -1,5 +1,5 @@
-// What a supplier bills for a case that's priced by a unit. An item of a Delivery here is its net
-// contents, before draining.
+// What a supplier bills for a case that's priced by a unit. In a Delivery that's `packed`, the item
+// is the net contents, before draining.
 part of meaning
 
 pub spec fn can_bill(per: WrittenUnit, pack: Pack, known: Details) -> Bool {
@@ -50,6 +50,32 @@ pub proof fn fullest_may_be_packed(pack: Pack, known: Details) {
   claim may_be_packed(fullest(pack, known), pack, known)
 }
 
+// Heavy pieces give more weight or volume, and light ones give more pieces.
+proof fn rate_follows_piece(
+  a: Fraction,
+  b: Fraction,
+  given: Dimension,
+  wanted: Dimension,
+  known: Details,
+) {
+  require match (given is :count, wanted is :count) {
+    (true, false) => rising(a, b)
+    (false, true) => rising(b, a)
+    else => true
+  }
+
+  claim rising(rate(given, wanted, known, a), rate(given, wanted, known, b))
+
+  if given != wanted {
+    over_turns_order(
+      grams_in_one(given, known, a),
+      grams_in_one(given, known, b),
+      grams_in_one(wanted, known, b),
+      grams_in_one(wanted, known, a),
+    )
+  }
+}
+
 pub proof fn fullest_costs_most(
   packed: Delivery,
   cents: Int,
@@ -70,12 +96,7 @@ pub proof fn fullest_costs_most(
     low_rate = rate(net.unit.dimension, unit.dimension, known, packed.piece)
     high_rate = rate(net.unit.dimension, unit.dimension, known, full.piece)
     base_price = whole(cents).over(decimal(unit.base_units))
-    over_turns_order(
-      grams_in_one(net.unit.dimension, known, packed.piece),
-      grams_in_one(net.unit.dimension, known, full.piece),
-      grams_in_one(unit.dimension, known, full.piece),
-      grams_in_one(unit.dimension, known, packed.piece),
-    )
+    rate_follows_piece(packed.piece, full.piece, net.unit.dimension, unit.dimension, known)
 
     // The order survives the counts, the conversion and the price in turn.
     times_keeps_order(packed.item, full.item, items, items)
@@ -83,4 +104,101 @@ pub proof fn fullest_costs_most(
     times_keeps_order(low, high, low_rate, high_rate)
     times_keeps_order(low.times(low_rate), high.times(high_rate), base_price, base_price)
   }
+}
+
+// True if the usable amount comes from the drained weight, which a bill doesn't follow.
+spec fn goes_by_drained(pack: Pack, known: Details, wanted: Dimension) -> Bool {
+  pack.drained is not none and not (wanted is :count and is_counted(pack, known))
+}
+
+spec fn is_counted(pack: Pack, known: Details) -> Bool {
+  net_in_item(pack, known)?.unit.dimension == :count
+}
+
+// The food in the fullest case, at its worst or at its best.
+spec fn food_in_fullest(end: End, pack: Pack, known: Details, wanted: Dimension) -> Delivery {
+  full = fullest(pack, known)
+  food = food_in_item(pack, known, wanted) else return full
+  Delivery {
+    item: if goes_by_drained(pack, known, wanted) { food.at(end) } else { full.item },
+    piece: if is_counted(pack, known) { full.piece } else { piece_at(end, wanted, known) },
+  }
+}
+
+pub spec fn usable_if_fullest(end: End, pack: Pack, known: Details, wanted: Dimension) -> Fraction {
+  opaque
+  usable_if(food_in_fullest(end, pack, known, wanted), pack, known, wanted)
+}
+
+// Ranking by the fullest case flatters no offer, since no other case costs more for a usable unit.
+pub proof fn no_case_is_a_worse_buy(
+  packed: Delivery,
+  food: Delivery,
+  cents: Int,
+  per: WrittenUnit,
+  pack: Pack,
+  known: Details,
+  wanted: Dimension,
+) {
+  require cents > 0 and unit_meant(per, known) is some(meant) and meant.dimension is not :count
+  require may_be_packed(packed, pack, known) and may_arrive(food, pack, known, wanted)
+
+  // They're the same case, before and after draining.
+  require food.piece == packed.piece
+  require food.item == packed.item or goes_by_drained(pack, known, wanted)
+
+  claim rising(
+    bill_if(packed, cents, per, pack, known).over(usable_if(food, pack, known, wanted)),
+    bill_if(fullest(pack, known), cents, per, pack, known)
+      .over(usable_if_fullest(:low, pack, known, wanted)),
+  )
+
+  if net_in_item(pack, known) is some(net)
+      and food_in_item(pack, known, wanted) is some(kept)
+      and unit_meant(per, known) is some(unit) {
+    (full, worst) = (fullest(pack, known), food_in_fullest(:low, pack, known, wanted))
+    to_billed = rate(net.unit.dimension, unit.dimension, known, packed.piece)
+    to_wanted = rate(kept.unit.dimension, wanted, known, food.piece)
+    full_to_billed = rate(net.unit.dimension, unit.dimension, known, full.piece)
+    full_to_wanted = rate(kept.unit.dimension, wanted, known, worst.piece)
+    (items, share) = (whole(product(pack.counts)), share_kept(known))
+    base_price = whole(cents).over(decimal(unit.base_units))
+
+    // Each factor of the bill is set against its like in the usable amount.
+    sizes = Quotients { a: packed.item, b: food.item, c: full.item, d: worst.item }
+    counts = Quotients { a: items, b: items, c: items, d: items }
+    rates = Quotients { a: to_billed, b: to_wanted, c: full_to_billed, d: full_to_wanted }
+    prices = Quotients { a: base_price, b: share, c: base_price, d: share }
+    if goes_by_drained(pack, known, wanted) {
+      over_turns_order(packed.item, full.item, worst.item, food.item)
+    }
+
+    if kept.unit.dimension is :count and wanted is not :count {
+      piece_cancels_out(packed.piece, full.piece, unit.dimension, wanted, known)
+    } else {
+      rate_follows_piece(packed.piece, full.piece, net.unit.dimension, unit.dimension, known)
+      rate_follows_piece(worst.piece, food.piece, kept.unit.dimension, wanted, known)
+      over_turns_order(to_billed, full_to_billed, full_to_wanted, to_wanted)
+    }
+
+    quotients_keep_order(sizes, counts)
+    quotients_keep_order(sizes.times(counts), rates)
+    quotients_keep_order(sizes.times(counts).times(rates), prices)
+  }
+}
+
+// Heavier pieces raise the bill just as much as the usable weight or volume.
+proof fn piece_cancels_out(
+  light: Fraction,
+  heavy: Fraction,
+  billed: Dimension,
+  wanted: Dimension,
+  known: Details,
+) {
+  require rising(light, heavy) and billed is not :count and wanted is not :count
+
+  claim rising(
+    rate(:count, billed, known, light).over(rate(:count, wanted, known, light)),
+    rate(:count, billed, known, heavy).over(rate(:count, wanted, known, heavy)),
+  )
 }

@@ -5,8 +5,8 @@ import ./checked { CheckedPack }
 import ./contents
 import ./details { Details }
 import ./fractions { Fraction, whole }
-import ./meaning { can_measure, usable_at }
-import ./ranges { Range }
+import ./meaning { can_measure, usable_at, usable_if_fullest }
+import ./ranges { End, Range }
 import ./ratios { Ratio }
 import ./sheets { CellError, Row }
 import ./units { Dimension }
@@ -50,6 +50,13 @@ pub spec fn Offer.budget(self, known: Details) -> Int {
   billing.budget(@price, @per, @code.pack, known)
 }
 
+spec fn Offer.paid_for_at(self, end: End, known: Details, wanted: Dimension) -> Fraction {
+  match @per {
+    :case => usable_at(end, @code.pack, known, wanted)
+    :unit(_) => usable_if_fullest(end, @code.pack, known, wanted)
+  }
+}
+
 // An offer with the price of one case, and the usable amount in it, in the dimension that it's
 // being compared in.
 pub data Quote {
@@ -64,6 +71,8 @@ pub spec fn Quote.is_measured_in(self, wanted: Dimension, known: Details) -> Boo
     and @cents.value() == @offer.budget(known)
     and @usable.at(:low) == usable_at(:low, @offer.code.pack, known, wanted)
     and @usable.at(:high) == usable_at(:high, @offer.code.pack, known, wanted)
+    and @paid_for().at(:low) == @offer.paid_for_at(:low, known, wanted)
+    and @paid_for().at(:high) == @offer.paid_for_at(:high, known, wanted)
 }
 
 pub fn Quote.of(offer: Offer, known: Details, wanted: Dimension) -> Quote {
