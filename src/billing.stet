@@ -60,11 +60,6 @@ pub fn case_cents(price: Price, per: Per, pack: Pack, known: Details) -> Nat {
   } by {
     if succeeds and per is :unit(billed) and may_be_packed(packed, pack, known) {
       meaning.fullest_costs_most(packed, price.units, billed, pack, known)
-      fractions.order_carries_over(
-        bill_if(packed, price.units, billed, pack, known),
-        bill_if(fullest(pack, known), price.units, billed, pack, known),
-        result.value(),
-      )
     }
   }
 
@@ -81,7 +76,6 @@ pub fn case_cents(price: Price, per: Per, pack: Pack, known: Details) -> Nat {
   base_price = Ratio(price.units).over(Ratio.from_decimal(unit.base_units))
   most = net.high.times(base_price)
   prove unit.dimension is not :count
-  prove meaning.piece_at(:high, unit.dimension, known) == fullest(pack, known).piece
   prove base_price.value() == whole(price.units).over(decimal(unit.base_units))
   prove most.value() == net.at(:high).times(base_price.value())
   prove most.value() == bill_if(fullest(pack, known), price.units, written, pack, known)

@@ -64,12 +64,6 @@ pub spec fn Fraction.rounded_up(self) -> Int {
   if @bottom > 0 { @top.ceil_div(@bottom) } else { 0 }
 }
 
-pub proof fn order_carries_over(a: Fraction, b: Fraction, bound: Int) {
-  require rising(a, b) and b.at_most(whole(bound))
-
-  claim rising(a, whole(bound))
-}
-
 pub proof fn products_regroup(a: Fraction, b: Fraction, c: Fraction) {
   claim a.times(b).over(c) == a.times(b.over(c))
 }

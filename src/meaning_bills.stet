@@ -176,6 +176,7 @@ pub proof fn no_case_is_a_worse_buy(
     if kept.unit.dimension is :count and wanted is not :count {
       piece_cancels_out(packed.piece, full.piece, unit.dimension, wanted, known)
     } else {
+      // The fullest case converts to the most that's billed, and to the least that's usable.
       rate_follows_piece(packed.piece, full.piece, net.unit.dimension, unit.dimension, known)
       rate_follows_piece(worst.piece, food.piece, kept.unit.dimension, wanted, known)
       over_turns_order(to_billed, full_to_billed, full_to_wanted, to_wanted)
