@@ -17,7 +17,7 @@
 11. No allowed way of covering a shortfall costs less. A way is allowed if it uses one offer, or two with at most 20 cases of one of them.
 12. Every case that's bought appears once, under its own supplier, and the subtotals add up to the total.
 13. A case that's within its label and the ingredient's details is never billed at more than the price that I'm shown, and that price is less than a cent above the most that I can be billed.
-14. A sheet with no `per` column gives exactly the answers that it gave before there was one.
+14. A sheet with no `per` column gives exactly the answers that it gave before `per` was added.
 
 ## Other rules
 - The shorthand is as README.md gives it. Offers are ranked by usable price unless `--by quantity` is given, and volumes are US measures.
