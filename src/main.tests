@@ -785,3 +785,46 @@ test "rank knows that a light case costs less if it's billed by weight" with sce
     expect run_command("rank ingredients offers --by quantity").stdout.contains("3  Harbor")
   })
 }
+
+test "a no-break space after the heading per doesn't hide a price by the pound" with scenarios {
+  sheet = """
+    ingredient,supplier,pack,price,per\u{a0}
+    brisket,Harbor,4x12-16lb,4.89,lb
+    brisket,Valley,48lb,200.00,
+    """
+  stdout = """
+    ingredient  need   supplier  pack  cases  usable    cost
+    brisket     90 lb  Valley    48lb      2  96 lb   400.00
+    total                                             400.00
+
+    """
+  with_tool(() => {
+    write_file("ingredients", "ingredient,unit\nbrisket,lb\n")
+    write_file("offers", sheet)
+    write_file("needs", "ingredient,need\nbrisket,90lb\n")
+    expect run_command("order ingredients offers needs") == CommandResult { stdout }
+  })
+}
+
+test "unseen characters around a heading are ignored in all four sheets" with scenarios {
+  known = "ingredient,\u{2060}unit,yield_percent\u{a0}\nbrisket,kg,80\n"
+  offered = """
+    ingredient,supplier\u{202f},pack,price,\u{200e} \u{a0}Per\u{200b}
+    brisket,Harbor,10kg,11.00,kg
+    """
+  needed = "ingredient,\u{3000}need\nbrisket,20kg\n"
+  held = "\u{a0}ingredient,have\u{feff}\nbrisket,5kg\n"
+  stdout = """
+    ingredient  need   stock  bought
+    brisket     20 kg  4 kg   16 kg
+
+    supplier  ingredient  pack  cases   price    cost
+    Harbor    brisket     10kg      2  110.00  220.00
+    Harbor    subtotal                         220.00
+    total                                      220.00
+
+    """
+  with_tool(() => {
+    expect run_buy(known, offered, needed, held) == CommandResult { stdout }
+  })
+}
