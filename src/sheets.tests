@@ -125,3 +125,48 @@ test "any other number may have been cut at a comma" {
   )
   expect read_before(["5"], column, cell) == "{cell},5"
 }
+
+// Every space in Unicode but CR and LF, and then the characters that can't be seen.
+const paddings: List<Char> = (
+  "\t\u{b}\u{c} \u{85}\u{a0}\u{1680}\u{2000}\u{2001}\u{2002}\u{2003}\u{2004}\u{2005}\u{2006}"
+    + "\u{2007}\u{2008}\u{2009}\u{200a}\u{2028}\u{2029}\u{202f}\u{205f}\u{3000}"
+    + "\u{200b}\u{200c}\u{200d}\u{200e}\u{200f}\u{2060}\u{feff}"
+).char_list()
+
+// What comes of a sheet with these headings, whether it's read or refused.
+fn outcome_under(headings: [Text]) -> (Sheet?, Text) {
+  text = "price,{headings.join(",")}\n1{",250".repeat(headings.size)}"
+  (Sheet.parse(text, required: ["price"]), "") catch e { (none, e.message) }
+}
+
+test "no space or unseen character around a heading changes how a sheet is read" {
+  (pad, quote) = ("{paddings[each(0..paddings.size)]}", each("", "\""))
+  for (before, after) in [(pad[..], ""), ("", pad[..]), (pad[..], pad[..])] {
+    for header in ["Per", "price per", "", ",", ",per,", "per,PER", "price"] {
+      headings = header.split(',').map(heading => "{heading}")
+      padded = headings.map(heading => "{quote}{before}{heading}{after}{quote}")
+      expect outcome_under(padded) == outcome_under(headings)
+    }
+  }
+}
+
+fn padding(picks: [u8]) -> Text {
+  picks.map(pick => "{paddings[pick % paddings.size]}").join("")
+}
+
+test "nor does any mix of them" (before: List<u8>, after: List<u8>) {
+  for heading in ["Per", ""] {
+    expect outcome_under(["{padding(before)}{heading}{padding(after)}"]) == outcome_under([heading])
+  }
+}
+
+test "nothing else is taken out of a heading" {
+  heading = each("p\u{200b}er", "price\u{a0}per", "per\u{2010}", "\u{2061}per", "per\u{ad}")
+  expect Sheet.parse("{heading}\nlb", required: []).columns == [heading]
+}
+
+test "two columns can't have one heading" {
+  expect Sheet.parse("\nper,price,{each("per", "PER ")}", required: []) fails SheetError {
+    message: "two columns have the same name, on line 2",
+  }
+}
