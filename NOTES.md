@@ -18,6 +18,7 @@
 12. Every case that's bought appears once, under its own supplier, and the subtotals add up to the total.
 13. A case that's within its label and the ingredient's details is never billed at more than the price that I'm shown, and that price is less than a cent above the most that I can be billed.
 14. A sheet with no `per` column gives exactly the answers that it gave before `per` was added.
+15. Spaces of every kind, U+200B to U+200F, U+2060 and U+FEFF around a heading never change an answer.
 
 ## Other rules
 - The shorthand is as README.md gives it. Offers are ranked by usable price unless `--by quantity` is given, and volumes are US measures.
@@ -42,6 +43,7 @@
 - If an ingredient is short and none of its offers can be used, each of its rows of needs is reported once, and it's in neither table.
 - `buy` lists ingredients by their first usable row of needs. Its order's lines follow the sheet of offers, but a supplier's are gathered under the first that's bought, whose spelling the subtotal takes. Problems are listed for offers, then needs, then stock.
 - Ingredients' names, suppliers' names and headings match in any case. An ingredient that's listed twice, an unknown column, a cell with no heading or a bad cell in the sheet of ingredients stops the command. The other sheets may have extra columns.
+- A heading of nothing but spaces and unseen characters is blank, and any number of headings may be. If a heading is in quotes, its padding has to be inside them, or the sheet isn't CSV and is refused.
 - A cell with a line break and at least as many commas as the row of headings is taken for ditto marks (`"`), and stops the command. Blank headings count, and the headings' own cells are checked too.
 - Three marks on one line, or marks in a short row, swallow fewer commas. So a row also stops the command if, among its cells that have a comma or a line break at both ends, one holds a line break and one starts or ends with a comma. A note with blank lines around it is read.
 - A number can't have a comma. An unquoted `1,250.00` that spills into a column with no heading is read as one cell, and so is refused. So is a pack, a need, an amount of stock or a price that ends in a digit, directly before such a cell that starts with one, unless it's a price that ends in a point and two digits. A number that spills into a named column can't be told from two cells.

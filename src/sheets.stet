@@ -23,7 +23,8 @@ pub type Row { pub readonly line: Size, cells: Map<Text, Text> }
 
 pub data Sheet { columns: List<Text>, rows: List<Row> }
 
-// Headings are put in lower case, cells are trimmed, and rows of empty cells are skipped.
+// Headings are put in lower case, they and the cells are trimmed, and rows of empty cells are
+// skipped.
 pub fn Sheet.parse(text: Str, required: [Str]) -> Sheet {
   if find_ditto_marks(text) is some(line) {
     fail SheetError {
@@ -72,13 +73,29 @@ fn is_between_cells(text: Str) -> Bool {
   (text.bytes.first(), text.bytes.last()) is (some(',' | '\r' | '\n'), some(',' | '\r' | '\n'))
 }
 
+// This doesn't use `csv.named_reader`, which compares headings before they can be trimmed, and so
+// takes two blank ones for a repeat if each holds a space.
 fn parse_csv(text: Str) -> Sheet {
-  var reader = csv.named_reader(text, ','), rows = List<Row>()
-  reader.rename_columns(name => name.trim().lower_ascii())
+  var reader = csv.reader(text, ','), rows = List<Row>()
+  columns = if reader.next() { reader.row.map(read_heading) } else { List<Text>() }
+  named = columns.filter(column => not column.is_empty())
+  if Set.of(named).size < named.size {
+    fail csv.ParseError { line: reader.line, kind: :duplicate_column }
+  }
+
   while reader.next() {
+    if reader.row.size != columns.size {
+      fail csv.ParseError { line: reader.line, kind: :wrong_cell_count }
+    }
+
     var cells = Map<Text, Text>()
-    for index, column in reader.names {
-      written = if column.is_empty() { reader.row[index] } else { whole_cell(reader, index) }
+    for index, column in columns {
+      written = if column.is_empty() {
+        reader.row[index]
+      } else {
+        whole_cell(reader.row, columns, index)
+      }
+
       cell = unicode.trim(written)
       if not cell.is_empty() { cells[column] = cell }
     }
@@ -86,19 +103,26 @@ fn parse_csv(text: Str) -> Sheet {
     if not cells.is_empty() { rows.push(Row { line: reader.line, cells }) }
   }
 
-  Sheet { columns: reader.names, rows }
+  Sheet { columns, rows }
+}
+
+fn read_heading(cell: Str) -> Text { unicode.trim_where(cell, is_unseen).lower_ascii() }
+
+// Pasted text brings these with it: spaces, zero-width characters and marks of direction.
+fn is_unseen(char: Char) -> Bool {
+  char.is_space() or char is '\u{200b}'..='\u{200f}' | '\u{2060}' | '\u{feff}'
 }
 
 // A comma that's typed between digits, as in 1,250.00, spills the rest of its cell into the next
 // column. If that has no heading, this puts the rest back, so that the cell isn't taken for 1.
-fn whole_cell(reader: csv.Reader, index: Size) -> Text {
-  var cell = copy reader.row[index]
-  for next in index + 1..reader.row.size {
-    if is_complete(reader.names[index], cell) { break }
-    rest = reader.row[next]
+fn whole_cell(row: [Text], columns: [Text], index: Size) -> Text {
+  var cell = copy row[index]
+  for next in index + 1..row.size {
+    if is_complete(columns[index], cell) { break }
+    rest = row[next]
     is_between_digits =
       (cell.bytes.last(), rest.bytes.first()) is (some('0'..='9'), some('0'..='9'))
-    if not (is_between_digits and reader.names[next].is_empty()) { break }
+    if not (is_between_digits and columns[next].is_empty()) { break }
     cell.add(",{rest}")
   }
 
