@@ -828,3 +828,37 @@ test "unseen characters around a heading are ignored in all four sheets" with sc
     expect run_buy(known, offered, needed, held) == CommandResult { stdout }
   })
 }
+
+test "half a sack of stock is reported, and isn't counted as two" with scenarios {
+  known = "ingredient,unit\nrice,kg\nflour,kg\n"
+  offered = "ingredient,supplier,pack,price\nrice,Harbor,1/2x25kg,70.00\nflour,Valley,25kg,20.00\n"
+  needed = "ingredient,need\nrice,40kg\nflour,60kg\n"
+  held = """
+    ingredient,have
+    rice,1/2 x 25kg
+    rice,5kg
+    rice,2x3/4x10kg
+    flour,1x2x25kg
+    flour,4/6x400g
+    flour,1/10kg
+    """
+  stdout = """
+    ingredient  need   stock    bought
+    rice        40 kg  5 kg     50 kg
+    flour       60 kg  69.6 kg  -
+
+    supplier  ingredient  pack      cases  price   cost
+    Harbor    rice        1/2x25kg      1  70.00  70.00
+    Harbor    subtotal                            70.00
+    total                                         70.00
+
+    """
+  stderr = """
+    packs: stock, line 2: have: "1/2 x 25kg": it may have a fraction, so write the amount, or use an x for nesting
+    packs: stock, line 4: have: "2x3/4x10kg": it may have a fraction, so write the amount, or use an x for nesting
+
+    """
+  with_tool(() => {
+    expect run_buy(known, offered, needed, held) == CommandResult { exit_code: 1, stdout, stderr }
+  })
+}
