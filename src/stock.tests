@@ -46,3 +46,28 @@ test "another ingredient's stock is read, but isn't measured" {
   expect beans_in("rice,1l\nrice,lots")
     == ("none", ["3 have: \"lots\": a number is missing or malformed"])
 }
+
+const listed_fractions = "1/2 1/3 2/3 1/4 3/4 1/8 3/8 5/8 7/8"
+
+test "no listed fraction is counted as packs, wherever it is and however it's typed" {
+  outer = each("", "2x", "4/", "1/10 * 6 × ")
+  rest = each("x25kg", " X 25", "/25kg", "*6/400g (dr 240g)", "×5-6lb", "kg", "x16/20ct", "x sack")
+  for fraction in listed_fractions.words() {
+    for typed in ["{fraction}", fraction.replace("/", " / "), "0{fraction.replace("/", "/0")}"] {
+      (grams, problems) = beans_in("beans,{outer}{typed}{rest}")
+      expect grams == "none"
+      expect problems is [problem] and problem.starts_with("2 ") and problem.contains("fraction")
+    }
+  }
+}
+
+test "any other two counts are nesting" {
+  separator = each("/", "x", "*")
+  for packs_in_case in 1..=12 {
+    for items in 1..=18 {
+      counts = "{packs_in_case}{separator}{items}"
+      if listed_fractions.words().has(counts) { continue }
+      expect beans_in("beans,{counts}x5g") == ("{packs_in_case * items * 4}.0", [])
+    }
+  }
+}

@@ -114,6 +114,11 @@ def may_be_fraction(offer):
     return offer.separators[-1:] == ["/"] and (offer.counts[-1], ends(offer.size.amount)[0]) in fractions
 
 
+def has_part_of_a_pack(lot):
+    neighbors = zip(lot.counts, lot.separators, lot.counts[1:])
+    return any(mark == "/" and (top, bottom) in FRACTIONS for top, mark, bottom in neighbors)
+
+
 def is_grade(offer):
     is_in_pieces = offer.size.unit in ("ct", "")
     return offer.separators[-1:] == ["/"] and is_in_pieces and f"{offer.counts[-1]}/{offer.size.amount}" in GRADES
@@ -346,7 +351,11 @@ def random_stock(items, uncounted):
         lot, zero = random_offer(line), rng.choice(["", "0", typed_measure(Measure("0.0", "kg"))])
         is_none = rng.random() < 0.2
         rows.append((in_any_case(item.ingredient), zero if is_none else typed_code(lot)))
-        if not is_none:
+        if is_none:
+            continue
+        if has_part_of_a_pack(lot):
+            uncounted.append((line, "fraction, so write the amount, or use an x for nesting"))
+        else:
             file_pack(lot, stock[item], uncounted)
     save("stock", ["ingredient", "have"], rows)
     return stock
