@@ -19,6 +19,7 @@
 13. A case that's within its label and the ingredient's details is never billed at more than the price that I'm shown, and that price is less than a cent above the most that I can be billed.
 14. A sheet with no `per` column gives exactly the answers that it gave before `per` was added.
 15. Spaces of every kind, U+200B to U+200F, U+2060 and U+FEFF around a heading never change an answer.
+16. A listed fraction in my stock is never counted as packs.
 
 ## Other rules
 - The shorthand is as README.md gives it. Offers are ranked by usable price unless `--by quantity` is given, and volumes are US measures.
@@ -38,6 +39,7 @@
 - `order` and `buy` report every offer that they can't read, including one with a bad `per`. `order` only measures and prices the offers of ingredients that are needed, and `buy` those of ingredients that are short.
 - `buy` adds up an ingredient's needs. If its readable rows are all weights, all volumes or all counts, everything for it is measured in the first one's unit. Otherwise it's in the ingredient's `unit`, even if some rows then can't be converted and are reported. A converted need keeps its widest range, and takes no yield.
 - Stock is a pack code for food as delivered, so it's checked, drained and trimmed like a case, and its rows add up. With no unit it's in the ingredient's `bare_unit`. An empty cell is none, and so is a plain zero with any known unit or with none. `0x5kg` and `0-2kg` are reported, and a row that's reported counts for nothing.
+- A fraction in stock goes by the two counts' values, and isn't reduced: `01 / 02 x 25kg` is reported, and `2/4x25kg` is 200 kg. It's reported even if its ingredient isn't needed.
 - Every row of stock is read, and has to name a listed ingredient even if it has none. It's only measured if the ingredient has a usable need.
 - The shortfall is the needs' high end less the stock's low end. If two ways to cover it cost the same, one offer beats two, and then the way with more cases of the earliest offer on which they differ wins.
 - If an ingredient is short and none of its offers can be used, each of its rows of needs is reported once, and it's in neither table.

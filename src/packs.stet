@@ -89,6 +89,21 @@ fn may_be_fraction(levels: [Level], size: Measure) -> Bool {
   last.has_slash and (kitchen_fractions.has((top, bottom)) or (levels.size > 1 and is_portion))
 }
 
+// True if two neighboring counts are typed as a fraction, as in 1/2 x 25kg. `parse` takes them for
+// nesting, and has to, since the old formatter puts a slash between any two counts.
+pub fn has_fraction_in_counts(code: Str) -> Bool {
+  var input = scan.new(code), outer: Level? = none
+  while (parse_level(edit input) catch _ { none }) is some(inner) {
+    if outer is some(top) and top.has_slash and Number.of(inner.count) is some(bottom) {
+      if kitchen_fractions.has((top.count, bottom)) { return true }
+    }
+
+    outer = inner
+  }
+
+  false
+}
+
 const shrimp_grades: List<(Count, Number)> = [
   (13, 15),
   (16, 20),

@@ -100,3 +100,6 @@ test "a number is never rounded or wrapped" {
   expect parse("9223372036854775807x0.000001g")
     == Pack { counts: [Int.max_value()], size: grams(0.000001) }
 }
+
+// The count is too large to be an amount, and the fraction comes after it.
+expect has_fraction_in_counts("1/9223372036854775807/1/2x5g")

@@ -90,6 +90,13 @@ fn Lot.from_row(row: Row) -> Lot? {
 
   cell = try row.cell("have")
   if packs.is_zero(cell) { return none }
+
+  // Nobody sells half a sack, but a kitchen may well have one.
+  if packs.has_fraction_in_counts(cell) {
+    advice = "it may have a fraction, so write the amount, or use an x for nesting"
+    fail CellError { column: "have", reason: "\"{cell}\": {advice}" }
+  }
+
   code = CheckedPack.read(cell) catch e {
     fail CellError { column: "have", reason: "\"{cell}\": {e}" }
   }
