@@ -862,3 +862,19 @@ test "half a sack of stock is reported, and isn't counted as two" with scenarios
     expect run_buy(known, offered, needed, held) == CommandResult { exit_code: 1, stdout, stderr }
   })
 }
+
+test "a ditto mark with a word after it doesn't hide the next row" with scenarios {
+  stderr = """
+    packs: needs: line 2: a cell runs past the end of its line, as it does after a ditto mark ("), so write each cell out, and keep every cell on one line, notes too
+
+    """
+  with_tool(() => {
+    write_file("ingredients", "ingredient,unit\nflour,kg\nsugar,kg\n")
+    write_file(
+      "offers",
+      "ingredient,supplier,pack,price\nflour,Harbor,10kg,10.00\nsugar,Valley,5kg,8.00\n",
+    )
+    write_file("needs", "ingredient,need,day,notes\nflour,30kg,\" pm\nsugar,5kg,\",urgent\n")
+    expect run_command("order ingredients offers needs") == CommandResult { exit_code: 2, stderr }
+  })
+}
