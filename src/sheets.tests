@@ -170,3 +170,49 @@ test "two columns can't have one heading" {
     message: "two columns have the same name, on line 2",
   }
 }
+
+// Every text of up to this many words, commas and quotes.
+fn scribbles(most: Int) -> List<Text> {
+  if most == 0 { return [""] }
+  longer = scribbles(most - 1).flat_map(text => ["w", ",", "\""].map(key => "{text}{key}"))
+  [""] + longer
+}
+
+// A sheet may be refused. If it isn't, each line that has a word is a row of its own.
+fn expect_no_lost_row(header: Str, lines: [Text], line_break: Str) {
+  text = "{header}{lines.map(line => "{line_break}{line}").join("")}"
+  sheet = Sheet.parse(text, required: []) catch _ { return }
+  for index, line in lines {
+    if line.has('w') {
+      expect (text, sheet.rows.any(row => row.line == index + 2)) == (text, true)
+    }
+  }
+}
+
+test "whatever is typed on two lines, the sheet is refused or has both" {
+  (header, line_break) = (each("a,b", "a,b,c", "a,b,c,d", "a,b,\"c"), each("\n", "\r\n"))
+  all = scribbles(4)
+  for upper in all {
+    for lower in all { expect_no_lost_row(header, [upper, lower], line_break) }
+  }
+}
+
+test "a line break in any cell is refused, with the line where its row starts" (
+  before: Text,
+  after: Text,
+) {
+  for line_break in ["\n", "\r\n", "\r"] {
+    cell = "\"{"{before}{line_break}{after}".replace("\"", "\"\"")}\""
+    for row in ["{cell},x,x", "x,{cell},x", "x,x,{cell}", "x,{cell}"] {
+      expect ditto_line("a,,notes\n\n{row}\nx,x,x") == "line 3"
+      expect ditto_line("\n{row}\nx,x,x") == "line 2"
+    }
+  }
+}
+
+test "quoted commas and quotes within one line are read as written" {
+  for cell in scribbles(5) {
+    sheet = Sheet.parse("a,b\nx,\"{cell.replace("\"", "\"\"")}\"\nx,x", required: [])
+    expect sheet.rows.map(row => row.cell("b") else "") == [cell, "x"]
+  }
+}
