@@ -10,7 +10,7 @@
 4. Every accepted code keeps exactly the same counts after the old formatter rewrites it.
 5. An unclear unit is settled by the ingredient's details, or I'm told. It's never guessed.
 6. A worse buy is never ranked above a better one, and no offer drops out without a word.
-7. Ditto marks never make a row vanish without my being told.
+7. No row is passed over without my being told, even after ditto marks.
 8. A listed grade is never counted as a pack, and a yield that may be a fraction is never guessed.
 9. Names come out as I wrote them, whatever is in the next column.
 10. With `buy`, my stock and my order together cover the sum of every need that wasn't reported, even if everything comes in at its low end, and no case could be taken off.
@@ -46,7 +46,6 @@
 - `buy` lists ingredients by their first usable row of needs. Its order's lines follow the sheet of offers, but a supplier's are gathered under the first that's bought, whose spelling the subtotal takes. Problems are listed for offers, then needs, then stock.
 - Ingredients' names, suppliers' names and headings match in any case. An ingredient that's listed twice, an unknown column, a cell with no heading or a bad cell in the sheet of ingredients stops the command. The other sheets may have extra columns.
 - A heading of nothing but spaces and unseen characters is blank, and any number of headings may be. If a heading is in quotes, its padding has to be inside them, or the sheet isn't CSV and is refused.
-- A cell with a line break and at least as many commas as the row of headings is taken for ditto marks (`"`), and stops the command. Blank headings count, and the headings' own cells are checked too.
-- Three marks on one line, or marks in a short row, swallow fewer commas. So a row also stops the command if, among its cells that have a comma or a line break at both ends, one holds a line break and one starts or ends with a comma. A note with blank lines around it is read.
+- A line break is a CR or an LF. A quote that's never closed gets the same message as a cell with a line break. A lone CR outside quotes stops the command too, as a wrong line ending.
 - A number can't have a comma. An unquoted `1,250.00` that spills into a column with no heading is read as one cell, and so is refused. So is a pack, a need, an amount of stock or a price that ends in a digit, directly before such a cell that starts with one, unless it's a price that ends in a point and two digits. A number that spills into a named column can't be told from two cells.
 - Amounts are printed to at most 3 places and unit prices to 4, rounded to the nearest. A small one gets more places, to keep three significant digits. Ranks and orders use the exact values.

@@ -231,12 +231,11 @@ test "a yield that may be a fraction stops the command" with scenarios {
   })
 }
 
-test "small yields that are clear, and a two-line note, are read as written" with scenarios {
+test "small yields that are clear, and quoted notes, are read as written" with scenarios {
   sheet = """
     ingredient,supplier,pack,price,notes
-    lemon zest,Harbor,10kg,27.20,"call first,
-    back door"
-    lime zest,Harbor,10kg,31.00,
+    lemon zest,Harbor,10kg,27.20,"call first, back door, 6 am, ring, wait"
+    lime zest,Harbor,10kg,31.00,"the 12"" crate"
     """
   stdout = """
     ingredient  need   supplier  pack  cases  usable    cost
@@ -250,6 +249,23 @@ test "small yields that are clear, and a two-line note, are read as written" wit
     write_file("offers", sheet)
     write_file("needs", "ingredient,need\nlemon zest,250g\nlime zest,300g\n")
     expect run_command("order ingredients offers needs") == CommandResult { stdout }
+  })
+}
+
+test "a two-line note stops the command" with scenarios {
+  sheet = """
+    ingredient,supplier,pack,price,notes
+    lemon zest,Harbor,10kg,27.20,"call first,
+    back door"
+    lime zest,Harbor,10kg,31.00,
+    """
+  with_tool(() => {
+    write_file("ingredients", "ingredient,unit,yield_percent\nlemon zest,g,1%\nlime zest,g,1.5\n")
+    write_file("offers", sheet)
+    write_file("needs", "ingredient,need\nlemon zest,250g\nlime zest,300g\n")
+    ran = run_command("order ingredients offers needs")
+    expect ran.exit_code == 2 and ran.stdout == ""
+    expect ran.stderr.starts_with("packs: offers: line 2: ") and ran.stderr.contains("ditto")
   })
 }
 

@@ -23,13 +23,12 @@ pub type Row { pub readonly line: Size, cells: Map<Text, Text> }
 
 pub data Sheet { columns: List<Text>, rows: List<Row> }
 
-// Headings are put in lower case, they and the cells are trimmed, and rows of empty cells are
-// skipped.
+// Headings and cells are trimmed, headings are put in lower case, and empty rows are skipped.
 pub fn Sheet.parse(text: Str, required: [Str]) -> Sheet {
-  if find_ditto_marks(text) is some(line) {
+  if find_multiline_row(text) is some(line) {
     fail SheetError {
-      message: "line {line}: ditto marks (\") seem to join this row to the next, "
-        + "so write each cell out, and keep it on one line",
+      message: "line {line}: a cell runs past the end of its line, as it does after a ditto mark "
+        + "(\"), so write each cell out, and keep every cell on one line, notes too",
     }
   }
 
@@ -42,35 +41,19 @@ pub fn Sheet.parse(text: Str, required: [Str]) -> Sheet {
 }
 
 // CSV takes two ditto marks for the quotes around one cell, which swallows the rows between them.
-// This returns the line where such a row starts. It looks at the headings and at rows of the wrong
-// length too, which `parse_csv` never sees, and leaves other faults for that to report.
-fn find_ditto_marks(text: Str) -> Size? {
-  var reader = csv.reader(text, ','), headings = 0
-  while (reader.next() catch _ { false }) {
-    if headings == 0 { headings = reader.row.size }
-    if has_ditto_marks(reader.row, commas_in_row: headings - 1) { return reader.line }
+// That can't be told from a note of several lines, so no cell may have a line break. This returns
+// the line where such a row starts, even if it's malformed too, and leaves other faults to
+// `parse_csv`.
+fn find_multiline_row(text: Str) -> Size? {
+  var reader = csv.reader(text, ',')
+  loop {
+    has_row = reader.next() catch e {
+      return if e.kind is :unclosed_quote or e.line > reader.line { reader.line } else { none }
+    }
+
+    if not has_row { return none }
+    if reader.row.any(cell => cell.has('\n') or cell.has('\r')) { return reader.line }
   }
-
-  none
-}
-
-fn has_ditto_marks(cells: [Text], commas_in_row: Int) -> Bool {
-  if cells.any(cell => has_line_break(cell) and cell.count(",") >= commas_in_row) { return true }
-
-  // A cell swallows fewer commas if a row has three marks, or is short. But what's between two
-  // marks has a comma or a line break at each end. Line breaks alone may just be blank lines around
-  // a note.
-  between_marks = cells.map(cell => cell.trim_chars(spaces)).filter(text => is_between_cells(text))
-  between_marks.any(text => has_line_break(text))
-    and between_marks.any(text => text.starts_with(",") or text.ends_with(","))
-}
-
-const spaces = ascii_set(" \t")
-
-fn has_line_break(cell: Str) -> Bool { cell.has('\n') or cell.has('\r') }
-
-fn is_between_cells(text: Str) -> Bool {
-  (text.bytes.first(), text.bytes.last()) is (some(',' | '\r' | '\n'), some(',' | '\r' | '\n'))
 }
 
 // This doesn't use `csv.named_reader`, which compares headings before they can be trimmed, and so

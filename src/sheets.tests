@@ -1,21 +1,20 @@
 // The ways that a spreadsheet may write a row. `name` is its first cell, once that's been read.
-table Written     | text: Str            | lines: Int | is_blank: Bool | name: Str {
-  plain           | "rice,1,"            | 1          | false          | "rice"
-  padded          | "\u{a0}rice ,,"      | 1          | false          | "rice"
-  quoted          | "\"rice,\nlong\",1," | 2          | false          | "rice,\nlong"
-  like_a_comment  | "#rice,1,"           | 1          | false          | "#rice"
-  like_the_header | "name,,"             | 1          | false          | "name"
-  no_name         | ",1,"                | 1          | false          | ""
-  empty_cells     | " ,,"                | 1          | true           | ""
-  empty_line      | ""                   | 1          | true           | ""
+table Written     | text: Str           | is_blank: Bool | name: Str {
+  plain           | "rice,1,"           | false          | "rice"
+  padded          | "\u{a0}rice ,,"     | false          | "rice"
+  quoted          | "\"rice, long\",1," | false          | "rice, long"
+  like_a_comment  | "#rice,1,"          | false          | "#rice"
+  like_the_header | "name,,"            | false          | "name"
+  no_name         | ",1,"               | false          | ""
+  empty_cells     | " ,,"               | true           | ""
+  empty_line      | ""                  | true           | ""
 }
 
 test "every row that isn't blank is kept, with its own line" (rows: List<Written>, crlf: Bool) {
-  var text = "Name,,", line = 2, expected = List<(Int, Text)>()
-  for row in rows {
+  var text = "Name,,", expected = List<(Int, Text)>()
+  for index, row in rows {
     text.add(if crlf { "\r\n{row.text}" } else { "\n{row.text}" })
-    if not row.is_blank { expected.push((line, row.name)) }
-    line += row.lines
+    if not row.is_blank { expected.push((index + 2, row.name)) }
   }
 
   sheet = Sheet.parse(text, required: ["name"])
@@ -52,11 +51,11 @@ fn ditto_line(text: Str) -> Text? {
   none
 }
 
-test "a cell with a line break is refused just if it has a whole row's commas" {
+test "a cell is refused just if it has a line break, however many commas it has" {
   (columns, commas, line_break) = (each(2..=5), each(0..=5), each("\n", "\r\n", "\r", ""))
   text = "call{",".repeat(commas)}"
   header = ["a", "", "c", "", "e"][..columns].join(",")
-  is_refused = not line_break.is_empty() and commas >= columns - 1
+  is_refused = not line_break.is_empty()
   for cell in ["{text}{line_break}first", "{line_break}{text} first", "{text}{line_break}"] {
     for column in 0..columns {
       row = "{"x,".repeat(column)}\"{cell}\"{",x".repeat(columns - 1 - column)}"
@@ -70,8 +69,11 @@ test ditto_line {
   "a,b,c\nrice,\",x\noats,1kg,\""                   => "line 2"  // in different columns
   "a,b,c\nrice,1kg,\"\noats,1kg,a pan of 9\""       => "line 2"  // closed by an inch mark
   "a,b,c,d,e\nrice,1kg,\",\",\"\noats,1kg,\",\",\"" => "line 2"  // three on a line
-  "a,b,c\n\"Hill, Dale, Co\",x,\"call,\nfirst\""    => none      // commas in another cell
-  "a,b,c\nrice,1kg,\"\ncall first, today\n\""       => none      // blank lines around a note
+  "a,b,c\n\"Hill, Dale, Co\",x,\"call,\nfirst\""    => "line 2"  // commas in another cell
+  "a,b,c\nrice,1kg,\"\ncall first, today\n\""       => "line 2"  // blank lines around a note
+  "a,b,c\nrice,1kg,\"\ntortilla 12\",5dz"           => "line 2"  // closed in a short row
+  "a,b,c\nrice,1kg,\"\noats,1kg,\" pm"              => "line 2"  // with text after the second
+  "a,b,c\nrice,1kg,\"\noats,1kg,x"                  => "line 2"  // never closed
 }
 
 test "no part of a number is lost to the spare columns after it" {
