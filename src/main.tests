@@ -894,3 +894,54 @@ test "a ditto mark with a word after it doesn't hide the next row" with scenario
     expect run_command("order ingredients offers needs") == CommandResult { exit_code: 2, stderr }
   })
 }
+
+test "an offer with a period after dr is reported, and doesn't drain to 0.24 g" with scenarios {
+  sheet = """
+    ingredient,supplier,pack,price
+    chickpeas,Harbor,4/6x400g (dr.240g),21.60
+    chickpeas,Valley,6x2.5kg (dr 1.5kg),29.70
+    """
+  stdout = """
+    ingredient  need   supplier  pack                cases  usable   cost
+    chickpeas   10 kg  Valley    6x2.5kg (dr 1.5kg)      2  18 kg   59.40
+    total                                                           59.40
+
+    """
+  stderr = """
+    packs: offers, line 2: pack: "4/6x400g (dr.240g)": a period after dr or drained may be a decimal point, so write it like (dr 240g)
+
+    """
+  with_tool(() => {
+    write_file("ingredients", "ingredient,unit\nchickpeas,kg\n")
+    write_file("offers", sheet)
+    write_file("needs", "ingredient,need\nchickpeas,10kg\n")
+    expect run_command("order ingredients offers needs")
+      == CommandResult { exit_code: 1, stdout, stderr }
+  })
+}
+
+test "read tells the period of dr. from a decimal point" with scenarios {
+  codes = "'3kg (DR.2kg)' '400g (dr240g)' '400g(Drained.240g)' '400g (dr .24kg)' .5kg 1/2x25kg"
+  stdout = """
+    400g (dr 240g)
+      nesting  1 item
+      net      400 g
+      drained  240 g
+    400g (dr 0.24kg)
+      nesting  1 item
+      net      400 g
+      drained  0.24 kg
+    0.5kg
+      nesting  1 item
+      net      0.5 kg
+    1/2x25kg
+      nesting  1 pack of 2 items
+      net      50 kg
+
+    """
+  with_tool(() => {
+    ran = run_command("read {codes}")
+    expect ran.exit_code == 1 and ran.stdout == stdout
+    expect ran.stderr.lines().map(line => line.contains("(dr 240g)")) == [true, true]
+  })
+}
