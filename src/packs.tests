@@ -44,8 +44,8 @@ test "nesting that can't be a fraction is accepted" {
 
 const listed_grades = "13/15 16/20 21/25 26/30 31/35 31/40 36/40 41/50 51/60 61/70 71/90"
 
-fn is_refused_as_grade(code: Str) -> Bool {
-  _ = parse(code) catch problem { return problem.message.contains("grade") }
+fn is_refused_with(words: Str, code: Str) -> Bool {
+  _ = parse(code) catch problem { return problem.message.contains(words) }
   false
 }
 
@@ -54,7 +54,7 @@ test "no listed grade is counted as a pack, however it's written" {
   (unit, drained) = (each("", "ct", " EA", "each", "pc", " pcs."), each("", " (dr 500g)"))
   for grade in listed_grades.words() {
     for written in ["{grade}", grade.replace("/", " / "), "{grade}.0"] {
-      expect is_refused_as_grade("{outer}{written}{unit}{drained}")
+      expect is_refused_with("grade", "{outer}{written}{unit}{drained}")
     }
   }
 }
@@ -63,7 +63,7 @@ test "no other pair of numbers is taken for a grade" {
   for count in 1..=100 {
     for size in 1..=100 {
       pair = "{count}/{size}"
-      expect is_refused_as_grade("{pair}ct") == listed_grades.words().has(pair)
+      expect is_refused_with("grade", "{pair}ct") == listed_grades.words().has(pair)
     }
   }
 }
@@ -103,3 +103,24 @@ test "a number is never rounded or wrapped" {
 
 // The count is too large to be an amount, and the fraction comes after it.
 expect has_fraction_in_counts("1/9223372036854775807/1/2x5g")
+
+test "a period directly after dr or drained is refused, and the message shows the form" {
+  word = each("dr", "DR", "Dr", "dR", "drained", "DRAINED", "Drained")
+  before = each("3kg (", "4/6x3kg( ", "3 (", "3kg ", "")
+  for after in ["240g)", "5kg)", "2-3lb)", "66oz.)", "1.5kg)", " 240g)", ".5kg)", "wt 2kg)", ""] {
+    expect is_refused_with("(dr 240g)", "{before}{word}.{after}")
+  }
+}
+
+test "a period that's added to a code changes no amount, unless it's plainly in a number" {
+  code = each("4/6x400g(dr240g)", "2 x 45-55 fl oz (drained 1-2 wt oz)", "6x3lbs (Drained2#)")
+  for position in 1..=code.size {
+    (before, after) = (code[..position], code[position..])
+    is_in_number = before.bytes.last() is some('0'..='9' | ' ' | '-' | '/' | 'x')
+      and after.bytes.first() is some('0'..='9')
+    if is_in_number { continue }
+    typed = "{before}.{after}"
+    pack = parse(typed) catch _ { continue }
+    expect (typed, pack) == (typed, parse(code))
+  }
+}

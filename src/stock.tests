@@ -24,6 +24,7 @@ test "a row that can't be used counts for nothing, and is reported" {
     ("beans,12oz", "the ingredient's form is needed"),
     ("beans,1/2lb", "like 0.5gal"),
     ("beans,16/20ct", "if it really is nesting"),
+    ("beans,400g (dr.240g)", "like (dr 240g)"),
     ("beans,0x5kg", "a count or an amount is zero"),
     ("beans,0-2kg", "a count or an amount is zero"),
     ("beans,0 sacks", "a count or an amount is zero"),
