@@ -20,11 +20,12 @@
 14. A sheet with no `per` column gives exactly the answers that it gave before `per` was added.
 15. Spaces of every kind, U+200B to U+200F, U+2060 and U+FEFF around a heading never change an answer.
 16. A listed fraction in my stock is never counted as packs.
+17. The period of `dr.` is never a decimal point.
 
 ## Other rules
 - The shorthand is as README.md gives it. Offers are ranked by usable price unless `--by quantity` is given, and volumes are US measures.
 - A slash means nesting, but a code that ends in halves, thirds, quarters or eighths of a unit (`1/2gal`, `3/8lb`, `2/3-4lb`) is refused, and needs an x. So are 1/2 to 1/16 after another count (`40x1/5lb`). `1/5lb` and `20x2/5lb` are nesting.
-- In a code, capitals and spaces between the parts don't matter, nor do periods in a unit.
+- In a code, capitals and spaces between the parts don't matter, nor do periods in a unit. But `(dr .24kg)` needs its space, since `dr.` is refused.
 - A grade from README.md's list is refused if it's a code's last count and its fixed size, in `ct` or with no unit. Earlier counts and a drained weight make no difference. With a weight it's nesting, as in `16/20lb` and `16/20x5lb`.
 - Counts and amounts are above zero, and so are prices and needs. An amount has at most 6 decimal places and a price 2. A number that doesn't fit is refused, never rounded.
 - Pieces come whole: `2.5dz` is accepted, and `2.5ct` isn't. But parts of usable pieces add up across cases, and the yield reduces a count too.

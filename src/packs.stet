@@ -26,6 +26,7 @@ pub table SyntaxError | message: Str {
   may_be_fraction     | "the last slash may be a fraction, so write it like 1x2gal or like 0.5gal"
   may_be_grade        | "it looks like a size grade, so give the case's weight, or use an x if it really is nesting"
   expected_drained    | "a drained weight is written like (dr 240g)"
+  period_after_dr     | "a period after dr or drained may be a decimal point, so write it like (dr 240g)"
   trailing_text       | "there's unexpected text after the amount"
 }
 
@@ -35,6 +36,10 @@ const letters = ascii_set_where(c => c.is_letter())
 const unit_chars = ascii_set_where(c => c.is_letter() or c is '#' | '.' | ' ')
 
 pub fn parse(code: Str) -> Pack {
+  // (dr.5kg) may be 5 kg, or half of one.
+  lower = code.lower_ascii()
+  if lower.contains("dr.") or lower.contains("drained.") { fail SyntaxError.period_after_dr }
+
   var input = scan.new(code), levels = List<Level>()
   while parse_level(edit input) is some(level) { levels.push(level) }
 
