@@ -945,3 +945,42 @@ test "read tells the period of dr. from a decimal point" with scenarios {
     expect ran.stderr.lines().map(line => line.contains("(dr 240g)")) == [true, true]
   })
 }
+
+test "a second sheet of stock is a wrong command line, and doesn't replace the first"
+    with scenarios {
+  with_tool(() => {
+    write_file("ingredients", "ingredient,unit\nbrisket,kg\nrice,kg\n")
+    write_file(
+      "offers",
+      "ingredient,supplier,pack,price\nbrisket,Harbor,10kg,99.00\nrice,Valley,10kg,20.00\n",
+    )
+    write_file("needs", "ingredient,need\nbrisket,20kg\nrice,10kg\n")
+    write_file("fridge", "ingredient,have\nbrisket,30kg\n")
+    write_file("pantry", "ingredient,have\nrice,10kg\n")
+    ran = run_command("buy ingredients offers needs --stock fridge --stock pantry")
+    expect ran.exit_code == 2
+      and ran.stdout == ""
+      and ran.stderr.contains("--stock was given twice")
+  })
+}
+
+test "no option can be given twice, even with the same value" with scenarios {
+  (command, option, value) = each(
+    ("buy ingredients offers needs", "--stock", "stock"),
+    ("rank ingredients offers", "--by", "price"),
+    ("read 5kg --for cream", "--ingredients", "ingredients"),
+    ("read 5kg --ingredients ingredients", "--for", "cream"),
+  )
+  forms = ["{option} {value}", "{option}={value}"]
+  with_tool(() => {
+    write_file("stock", "ingredient,have\ncream,1l\n")
+    for first in forms {
+      expect run_command("{command} {first}").exit_code == 0
+      for second in forms {
+        ran = run_command("{command} {first} {second}")
+        expect ran.exit_code == 2 and ran.stdout == ""
+        expect ran.stderr.contains("{option} was given twice")
+      }
+    }
+  })
+}
