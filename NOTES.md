@@ -10,7 +10,7 @@
 4. Every accepted code keeps exactly the same counts after the old formatter rewrites it.
 5. An unclear unit is settled by the ingredient's details, or I'm told. It's never guessed.
 6. A worse buy is never ranked above a better one, and no offer drops out without a word.
-7. No row is passed over without my being told, even after ditto marks.
+7. No row, and no sheet that I name, is passed over without my being told.
 8. A listed grade is never counted as a pack, and a yield that may be a fraction is never guessed.
 9. Names come out as I wrote them, whatever is in the next column.
 10. With `buy`, my stock and my order together cover the sum of every need that wasn't reported, even if everything comes in at its low end, and no case could be taken off.

@@ -107,7 +107,7 @@ fn show(report: Report) -> u8 {
 }
 
 fn main() -> u8 {
-  command = cli.read<Command>("packs") catch e { return cli.report(e) }
+  command = cli.read<Command>("packs", reject_repeats: true) catch e { return cli.report(e) }
   report = run(command) catch e {
     complain(e.message)
     return 2
