@@ -1,7 +1,7 @@
 # Notes
 
 ## Open questions
-- **Should `rank` charge a light case the full budget?** `4x12-16lb` at 4.89 a pound is budgeted at 312.96, which is 6.52 a pound if 48 lb arrive. But that case is billed for 48 lb, and ranking it at 6.52 would put a fixed case at 5.50 a pound above it, against rule 6. So `rank` shows 312.96 and ranks it at 4.89. `order` and `buy` compare budgets, as the ticket says, so they may take the case at 5.50.
+None.
 
 ## Rules that must always hold
 1. Weight and volume are never compared unless I've supplied a density.
@@ -17,7 +17,7 @@
 11. No allowed way of covering a shortfall costs less. A way is allowed if it uses one offer, or two with at most 20 cases of one of them.
 12. Every case that's bought appears once, under its own supplier, and the subtotals add up to the total.
 13. A case that's within its label and the ingredient's details is never billed at more than the price that I'm shown, and that price is less than a cent above the most that I can be billed.
-14. A sheet with no `per` column gives exactly the answers that it gave before `per` was added.
+14. In a sheet with no `per` column, every price is by the case.
 15. Spaces of every kind, U+200B to U+200F, U+2060 and U+FEFF around a heading never change an answer.
 16. A listed fraction in my stock is never counted as packs.
 17. The period of `dr.` is never a decimal point.
@@ -33,7 +33,7 @@
 - If a pack gives a count and a drained weight, the count is used when pieces are wanted.
 - A `per` of `oz` is settled by the ingredient's `form`, as in a code, and not by the pack's unit. `bare_unit` never settles a `per`, and `cs.`, `cases`, `pound` and `/lb` are unreadable.
 - A case that's priced by a unit costs the written price times the most that it can hold before draining and trimming, rounded up to a cent. Pieces go by the high end of `piece_weight`, even beside a drained weight. That price has no upper limit.
-- A usable price is the case's price over what's usable in a case that's billed that much. If the price is by a unit, that's the fullest case.
+- A usable price is the case's price over what's usable in a case that's billed that much. If the price is by a unit, that's the fullest case. So `rank` shows the budget and ranks by what's really billed, while `order` and `buy` compare budgets.
 - Tied offers keep the order of their sheet, and `order` takes the first of them.
 - A need has to name its unit, since `bare_unit` is only for pack codes. A need that's a range is covered to its high end.
 - `order` buys each row of needs by itself, from a single offer, even if two rows name one ingredient. The total leaves out needs that were reported.
