@@ -259,3 +259,36 @@ test "half a sack of stock is reported, and isn't counted as two" with scenarios
   expect run_packs("buy ingredients offers needs --stock stock", sheets)
     == CommandResult { exit_code: 1, stdout, stderr }
 }
+
+test "stock may be a bare number, a zero or nesting, but not a listed fraction" with scenarios {
+  sheets = Sheets {
+    ingredients: "ingredient,unit,bare_unit\nflour,kg,kg\nrice,kg,\n",
+    offers: "ingredient,supplier,pack,price\nflour,Harbor,10kg,10.00\n",
+    needs: "ingredient,need\nflour,30kg\n",
+    stock: """
+      ingredient,have
+      flour,3
+      flour,2/4x1kg
+      rice,01 / 02 x 25kg
+      flour,0 lb
+
+      """,
+  }
+
+  stdout = """
+    ingredient  need   stock  bought
+    flour       30 kg  11 kg  20 kg
+
+    supplier  ingredient  pack  cases  price   cost
+    Harbor    flour       10kg      2  10.00  20.00
+    Harbor    subtotal                        20.00
+    total                                     20.00
+
+    """
+  stderr = """
+    packs: stock, line 4: have: "01 / 02 x 25kg": it may have a fraction, so write the amount, or use an x for nesting
+
+    """
+  expect run_packs("buy ingredients offers needs --stock stock", sheets)
+    == CommandResult { exit_code: 1, stdout, stderr }
+}

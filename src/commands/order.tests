@@ -95,3 +95,26 @@ test "an offer with a period after dr is reported, and doesn't drain to 0.24 g" 
   expect run_packs("order ingredients offers needs", sheets)
     == CommandResult { exit_code: 1, stdout, stderr }
 }
+
+test "order buys each row by itself, and takes the first of tied offers" with scenarios {
+  sheets = Sheets {
+    ingredients: "ingredient,unit\nrice,kg\n",
+    offers: """
+      ingredient,supplier,pack,price
+      rice,Harbor,10kg,20.00
+      rice,Valley,5kg,10.00
+
+      """,
+    needs: "ingredient,need\nrice,10kg\nrice,3kg\nRice,9-14kg\n",
+  }
+
+  stdout = """
+    ingredient  need     supplier  pack  cases  usable   cost
+    rice        10 kg    Harbor    10kg      1  10 kg   20.00
+    rice        3 kg     Valley    5kg       1  5 kg    10.00
+    rice        9-14 kg  Valley    5kg       3  15 kg   30.00
+    total                                               60.00
+
+    """
+  expect run_packs("order ingredients offers needs", sheets) == CommandResult { stdout }
+}

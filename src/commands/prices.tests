@@ -196,3 +196,25 @@ test "an offer that can't be priced is reported if its ingredient is wanted" wit
   without_cream = Sheets { ..sheets, needs: "ingredient,need\nbrisket,2kg" }
   expect run_packs("{command} ingredients offers needs", without_cream).exit_code == 0
 }
+
+test "a range that's priced by weight has one usable price" with scenarios {
+  sheets = Sheets {
+    ingredients: "ingredient,unit\npork,lb\n",
+    offers: """
+      ingredient,supplier,pack,price,per
+      pork,Summit,2x8-10lb,56.00,
+      pork,Valley,20lb,3.25,lb
+      pork,Harbor,2x8-10lb,3.00,lb
+
+      """,
+  }
+
+  stdout = """
+    ingredient  rank  supplier  pack      price  usable    usable price
+    pork           1  Harbor    2x8-10lb  60.00  16-20 lb  3.0000/lb
+    pork           2  Valley    20lb      65.00  20 lb     3.2500/lb
+    pork           3  Summit    2x8-10lb  56.00  16-20 lb  2.8000-3.5000/lb
+
+    """
+  expect run_packs("rank ingredients offers", sheets) == CommandResult { stdout }
+}

@@ -65,3 +65,59 @@ test "rank reports each offer that it leaves out" with scenarios {
   expect ran.exit_code == 1 and ran.stderr == stderr
   expect ran.stdout.lines()[1..] == ["cream          1  E         1l     5.00  1 l     5.0000/l"]
 }
+
+test "rank by quantity judges a range at its low end, and keeps ties in order" with scenarios {
+  sheets = Sheets {
+    ingredients: "ingredient,unit,yield_percent\nbrisket,kg,80\n",
+    offers: """
+      ingredient,supplier,pack,price
+      brisket,Harbor,2x4.5-5.5kg,99.00
+      brisket,Valley,8x1.25kg,120.00
+      brisket,Summit,10kg,100.00
+
+      """,
+  }
+
+  stdout = """
+    ingredient  rank  supplier  pack          price  usable      usable price
+    brisket        1  Valley    8x1.25kg     120.00  8 kg        15.0000/kg
+    brisket        2  Summit    10kg         100.00  8 kg        12.5000/kg
+    brisket        3  Harbor    2x4.5-5.5kg   99.00  7.2-8.8 kg  11.2500-13.7500/kg
+
+    """
+  expect run_packs("rank ingredients offers --by quantity", sheets) == CommandResult { stdout }
+}
+
+test "rank settles units by each ingredient's details, or reports the offer" with scenarios {
+  sheets = Sheets {
+    ingredients: """
+      ingredient,unit,form,bare_unit
+      honey,lb,solid,
+      syrup,l,,
+      olives,kg,,g
+
+      """,
+    offers: """
+      ingredient,supplier,pack,price
+      honey,Harbor,12/16oz,54.00
+      syrup,Harbor,12/16oz,30.00
+      olives,Valley,6x400g (dr 500g),12.00
+      olives,Harbor,6x400 (dr 250g),15.00
+
+      """,
+  }
+
+  stdout = """
+    ingredient  rank  supplier  pack             price  usable  usable price
+    honey          1  Harbor    12x16oz          54.00  12 lb   4.5000/lb
+    olives         1  Harbor    6x400 (dr 250g)  15.00  1.5 kg  10.0000/kg
+
+    """
+  stderr = """
+    packs: offers, line 3: pack: "12x16oz": oz may be a weight or a volume, so the ingredient's form is needed
+    packs: offers, line 4: pack: "6x400g (dr 500g)": the drained weight is more than the net weight
+
+    """
+  expect run_packs("rank ingredients offers", sheets)
+    == CommandResult { exit_code: 1, stdout, stderr }
+}

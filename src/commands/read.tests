@@ -1,6 +1,6 @@
 // What `read` prints.
 import server/scenarios { CommandResult }
-import ../main { run_packs }
+import ../main { Sheets, run_packs }
 
 test "read shows each code's nesting and totals" with scenarios {
   stdout = """
@@ -78,4 +78,23 @@ test "read tells the period of dr. from a decimal point" with scenarios {
   ran = run_packs("read {codes}")
   expect ran.exit_code == 1 and ran.stdout == stdout
   expect ran.stderr.lines().map(line => line.contains("(dr 240g)")) == [true, true]
+}
+
+test "read settles a missing unit and an ounce, and still refuses a fraction" with scenarios {
+  sheets = Sheets { ingredients: "ingredient,unit,form,bare_unit\ncream,l,liquid,ml\n" }
+  stdout = """
+    6x400
+      nesting  6 items
+      net      2400 ml
+    2/3/4x5-6oz
+      nesting  2 packs of 3 packs of 4 items
+      net      120-144 floz
+
+    """
+  stderr = """
+    packs: "1/2gal": the last slash may be a fraction, so write it like 1x2gal or like 0.5gal
+
+    """
+  expect run_packs("read 6x400 1/2gal '2*3x4/5-6oz' --ingredients ingredients --for Cream", sheets)
+    == CommandResult { exit_code: 1, stdout, stderr }
 }

@@ -201,3 +201,37 @@ test "a two-line note stops the command" with scenarios {
   expect ran.exit_code == 2 and ran.stdout == ""
   expect ran.stderr.starts_with("packs: offers: line 2: ") and ran.stderr.contains("ditto")
 }
+
+test "a detail with no heading stops the command" with scenarios {
+  sheets = Sheets {
+    ingredients: "ingredient,unit,,\nrice,kg,,\nbrisket,kg,80,\n",
+    offers: "ingredient,supplier,pack,price\nbrisket,Harbor,10kg,100.00\n",
+  }
+
+  stderr = """
+    packs: ingredients: line 3: "80" is in a column that has no heading
+
+    """
+  expect run_packs("rank ingredients offers", sheets) == CommandResult { exit_code: 2, stderr }
+}
+
+test "a two-line note is reported ahead of a short row above it" with scenarios {
+  sheets = Sheets {
+    ingredients: "ingredient,unit\nflour,kg\nsugar,kg\n",
+    offers: "ingredient,supplier,pack,price\nflour,Harbor,10kg,10.00\n",
+    needs: """
+      ingredient,need,notes
+      flour,30kg
+      sugar,5kg,"call,
+      first"
+
+      """,
+  }
+
+  stderr = """
+    packs: needs: line 3: a cell runs past the end of its line, as it does after a ditto mark ("), so write each cell out, and keep every cell on one line, notes too
+
+    """
+  expect run_packs("order ingredients offers needs", sheets)
+    == CommandResult { exit_code: 2, stderr }
+}
