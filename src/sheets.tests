@@ -21,27 +21,58 @@ test "every row that isn't blank is kept, with its own line" (rows: List<Written
   expect sheet.rows.map(row => (Int(row.line), row.cell("name") else "")) == expected
 }
 
-// Every way to fill a row of this many cells by hand, with words, blanks and ditto marks.
-fn typed_rows(cells: Int) -> List<Text> {
-  if cells == 1 { return ["word", "", "\""] }
-  typed_rows(cells - 1).flat_map(row => typed_rows(1).map(cell => "{row},{cell}"))
+// Every text that's made of up to `most` of these parts.
+fn typings(parts: [Str], most: Int) -> List<Text> {
+  if most == 0 { return [""] }
+  longer = typings(parts, most - 1).flat_map(text => parts.map(part => "{text}{part}"))
+  [""] + longer
 }
 
-test "wherever ditto marks are typed, the sheet is refused or has every row" {
-  // A typist may leave out the last cells of a row.
-  (upper_cells, lower_cells) = each((4, 4), (3, 4), (2, 4), (4, 3), (4, 2))
-  (line_break, mark) = each(("\n", "\""), ("\r\n", "\""), ("\n", "\" "))
-  for upper in typed_rows(upper_cells) {
-    for lower in typed_rows(lower_cells) {
-      lines = ["a,b,c,d", upper, lower]
-      text = lines.join(line_break).replace("\",", "{mark},")
+test "whatever is typed on two lines, the sheet is refused or has just those rows" {
+  (header, line_break) = (each("a,b", "a,b,c", "a,b,c,d", "a,b,\"c"), each("\n", "\r\n"))
+  key_by_key = typings(["w", ",", "\""], 4)
+  cell_by_cell = typings(["w,", ",", "\","], 4).map(line => "{line.trim_suffix(",")}")
+  lines = each(key_by_key, cell_by_cell, cell_by_cell.map(line => line.replace("\",", "\" ,")))
+  for upper in lines {
+    for lower in lines {
+      text = "{header}{line_break}{upper}{line_break}{lower}"
       sheet = Sheet.parse(text, required: []) catch _ { continue }
-      typed = [2, 3].filter(line => not lines[line - 1].replace(",", "").is_empty())
-      expect (text, sheet.rows.map(row => Int(row.line))) == (text, typed)
+      typed = [(2, upper), (3, lower)].filter(((_, line)) => not is_blank_line(line))
+      expect (text, sheet.rows.map(row => Int(row.line))) == (text, typed.map(row => row.0))
     }
   }
 }
 
+fn is_blank_line(line: Str) -> Bool { line.split(',').all(cell => cell is "" | "\"\"") }
+
+// Returns a line of headings, a row with this cell in quotes and the cell's heading, for each place
+// in sheets of two to five columns.
+fn placings(cell: Str) -> List<(Text, Text, Text)> {
+  (headings, quoted) = (["a", "", "c", "", "e"], "\"{cell.replace("\"", "\"\"")}\"")
+  var placed = List<(Text, Text, Text)>()
+  for columns in 2..=5 {
+    for column in 0..columns {
+      row = "{"x,".repeat(column)}{quoted}{",x".repeat(columns - 1 - column)}"
+      placed.push((headings[..columns].join(","), row, headings[column]))
+    }
+  }
+
+  placed
+}
+
+test "a quoted cell on one line is read as written, with its commas and quotes" {
+  for cell in typings(["w", ",", "\""], 5) {
+    for (header, row, heading) in placings(cell) {
+      sheet = Sheet.parse("{header}\n\n{row}\n{row}", required: [])
+      expect sheet.rows.map(read => read.line) == [3, 4]
+      if not heading.is_empty() {
+        expect sheet.rows.all(read => (read.cell(heading) else "") == cell)
+      }
+    }
+  }
+}
+
+// Returns the line that's named if the sheet is refused, which has to be for a line break.
 fn ditto_line(text: Str) -> Text? {
   _ = Sheet.parse(text, required: []) catch e {
     expect e.message.contains("ditto")
@@ -51,15 +82,15 @@ fn ditto_line(text: Str) -> Text? {
   none
 }
 
-test "a cell is refused just if it has a line break, however many commas it has" {
-  (columns, commas, line_break) = (each(2..=5), each(0..=5), each("\n", "\r\n", "\r", ""))
-  text = "call{",".repeat(commas)}"
-  header = ["a", "", "c", "", "e"][..columns].join(",")
-  is_refused = not line_break.is_empty()
-  for cell in ["{text}{line_break}first", "{line_break}{text} first", "{text}{line_break}"] {
-    for column in 0..columns {
-      row = "{"x,".repeat(column)}\"{cell}\"{",x".repeat(columns - 1 - column)}"
-      expect ditto_line("{header}\n\n{row}") == if is_refused { "line 3" } else { none }
+test "a line break in any cell or heading is refused, with the line where its row starts" (
+  before: Text,
+  after: Text,
+) {
+  for line_break in ["\n", "\r\n", "\r"] {
+    for (header, row, _) in placings("{before}{line_break}{after}") {
+      expect ditto_line("{header}\n\n{row}") == "line 3"
+      expect ditto_line("{header},notes\n\n{row}\nx,x,x") == "line 3"  // in a short row
+      expect ditto_line("\n{row}\nx,x,x") == "line 2"                  // among the headings
     }
   }
 }
@@ -67,13 +98,62 @@ test "a cell is refused just if it has a line break, however many commas it has"
 test ditto_line {
   "a,b,\"\nrice,1kg,\"\noats,1kg,x"                 => "line 1"  // among the headings
   "a,b,c\nrice,\",x\noats,1kg,\""                   => "line 2"  // in different columns
+  "a,b,c,d,e\nrice,1kg,\",\",\"\noats,1kg,\",\",\"" => "line 2"  // in neighboring cells
   "a,b,c\nrice,1kg,\"\noats,1kg,a pan of 9\""       => "line 2"  // closed by an inch mark
-  "a,b,c,d,e\nrice,1kg,\",\",\"\noats,1kg,\",\",\"" => "line 2"  // three on a line
-  "a,b,c\n\"Hill, Dale, Co\",x,\"call,\nfirst\""    => "line 2"  // commas in another cell
-  "a,b,c\nrice,1kg,\"\ncall first, today\n\""       => "line 2"  // blank lines around a note
   "a,b,c\nrice,1kg,\"\ntortilla 12\",5dz"           => "line 2"  // closed in a short row
   "a,b,c\nrice,1kg,\"\noats,1kg,\" pm"              => "line 2"  // with text after the second
   "a,b,c\nrice,1kg,\"\noats,1kg,x"                  => "line 2"  // never closed
+  "a,b,c\n\"Hill, Dale, Co\",x,\"call,\nfirst\""    => "line 2"  // a note after a quoted name
+  "a,b,c\nrice,1kg,\"\ncall first, today\n\""       => "line 2"  // a note with blank lines around it
+  "a,b\nx,\"call,,,,,\nfirst\""                     => "line 2"  // a note that looks like a row
+}
+
+// Every space in Unicode but CR and LF, and then the characters that can't be seen.
+const paddings: List<Char> = (
+  "\t\u{b}\u{c} \u{85}\u{a0}\u{1680}\u{2000}\u{2001}\u{2002}\u{2003}\u{2004}\u{2005}\u{2006}"
+    + "\u{2007}\u{2008}\u{2009}\u{200a}\u{2028}\u{2029}\u{202f}\u{205f}\u{3000}"
+    + "\u{200b}\u{200c}\u{200d}\u{200e}\u{200f}\u{2060}\u{feff}"
+).char_list()
+
+// What comes of a sheet with these headings, whether it's read or refused.
+fn outcome_under(headings: [Text]) -> (Sheet?, Text) {
+  text = "price,{headings.join(",")}\n1{",250".repeat(headings.size)}"
+  (Sheet.parse(text, required: ["price"]), "") catch e { (none, e.message) }
+}
+
+test "no space or unseen character around a heading changes how a sheet is read" {
+  (pad, quote) = ("{paddings[each(0..paddings.size)]}", each("", "\""))
+  for (before, after) in [(pad[..], ""), ("", pad[..]), (pad[..], pad[..])] {
+    for header in ["Per", "price per", "", ",", ",per,", "per,PER", "price"] {
+      headings = header.split(',').map(heading => "{heading}")
+      padded = headings.map(heading => "{quote}{before}{heading}{after}{quote}")
+      expect outcome_under(padded) == outcome_under(headings)
+    }
+  }
+}
+
+fn padding(picks: [u8]) -> Text {
+  picks.map(pick => "{paddings[pick % paddings.size]}").join("")
+}
+
+test "no mix of spaces and unseen characters around a heading changes how a sheet is read" (
+  before: List<u8>,
+  after: List<u8>,
+) {
+  for heading in ["Per", ""] {
+    expect outcome_under(["{padding(before)}{heading}{padding(after)}"]) == outcome_under([heading])
+  }
+}
+
+test "nothing else is taken out of a heading" {
+  heading = each("p\u{200b}er", "price\u{a0}per", "per\u{2010}", "\u{2061}per", "per\u{ad}")
+  expect Sheet.parse("{heading}\nlb", required: []).columns == [heading]
+}
+
+test "two columns can't have one heading" {
+  expect Sheet.parse("\nper,price,{each("per", "PER ")}", required: []) fails SheetError {
+    message: "two columns have the same name, on line 2",
+  }
 }
 
 test "no part of a number is lost to the spare columns after it" {
@@ -126,95 +206,4 @@ test "any other number may have been cut at a comma" {
     ("need", "1.25"),
   )
   expect read_before(["5"], column, cell) == "{cell},5"
-}
-
-// Every space in Unicode but CR and LF, and then the characters that can't be seen.
-const paddings: List<Char> = (
-  "\t\u{b}\u{c} \u{85}\u{a0}\u{1680}\u{2000}\u{2001}\u{2002}\u{2003}\u{2004}\u{2005}\u{2006}"
-    + "\u{2007}\u{2008}\u{2009}\u{200a}\u{2028}\u{2029}\u{202f}\u{205f}\u{3000}"
-    + "\u{200b}\u{200c}\u{200d}\u{200e}\u{200f}\u{2060}\u{feff}"
-).char_list()
-
-// What comes of a sheet with these headings, whether it's read or refused.
-fn outcome_under(headings: [Text]) -> (Sheet?, Text) {
-  text = "price,{headings.join(",")}\n1{",250".repeat(headings.size)}"
-  (Sheet.parse(text, required: ["price"]), "") catch e { (none, e.message) }
-}
-
-test "no space or unseen character around a heading changes how a sheet is read" {
-  (pad, quote) = ("{paddings[each(0..paddings.size)]}", each("", "\""))
-  for (before, after) in [(pad[..], ""), ("", pad[..]), (pad[..], pad[..])] {
-    for header in ["Per", "price per", "", ",", ",per,", "per,PER", "price"] {
-      headings = header.split(',').map(heading => "{heading}")
-      padded = headings.map(heading => "{quote}{before}{heading}{after}{quote}")
-      expect outcome_under(padded) == outcome_under(headings)
-    }
-  }
-}
-
-fn padding(picks: [u8]) -> Text {
-  picks.map(pick => "{paddings[pick % paddings.size]}").join("")
-}
-
-test "nor does any mix of them" (before: List<u8>, after: List<u8>) {
-  for heading in ["Per", ""] {
-    expect outcome_under(["{padding(before)}{heading}{padding(after)}"]) == outcome_under([heading])
-  }
-}
-
-test "nothing else is taken out of a heading" {
-  heading = each("p\u{200b}er", "price\u{a0}per", "per\u{2010}", "\u{2061}per", "per\u{ad}")
-  expect Sheet.parse("{heading}\nlb", required: []).columns == [heading]
-}
-
-test "two columns can't have one heading" {
-  expect Sheet.parse("\nper,price,{each("per", "PER ")}", required: []) fails SheetError {
-    message: "two columns have the same name, on line 2",
-  }
-}
-
-// Every text of up to this many words, commas and quotes.
-fn scribbles(most: Int) -> List<Text> {
-  if most == 0 { return [""] }
-  longer = scribbles(most - 1).flat_map(text => ["w", ",", "\""].map(key => "{text}{key}"))
-  [""] + longer
-}
-
-// A sheet may be refused. If it isn't, each line that has a word is a row of its own.
-fn expect_no_lost_row(header: Str, lines: [Text], line_break: Str) {
-  text = "{header}{lines.map(line => "{line_break}{line}").join("")}"
-  sheet = Sheet.parse(text, required: []) catch _ { return }
-  for index, line in lines {
-    if line.has('w') {
-      expect (text, sheet.rows.any(row => row.line == index + 2)) == (text, true)
-    }
-  }
-}
-
-test "whatever is typed on two lines, the sheet is refused or has both" {
-  (header, line_break) = (each("a,b", "a,b,c", "a,b,c,d", "a,b,\"c"), each("\n", "\r\n"))
-  all = scribbles(4)
-  for upper in all {
-    for lower in all { expect_no_lost_row(header, [upper, lower], line_break) }
-  }
-}
-
-test "a line break in any cell is refused, with the line where its row starts" (
-  before: Text,
-  after: Text,
-) {
-  for line_break in ["\n", "\r\n", "\r"] {
-    cell = "\"{"{before}{line_break}{after}".replace("\"", "\"\"")}\""
-    for row in ["{cell},x,x", "x,{cell},x", "x,x,{cell}", "x,{cell}"] {
-      expect ditto_line("a,,notes\n\n{row}\nx,x,x") == "line 3"
-      expect ditto_line("\n{row}\nx,x,x") == "line 2"
-    }
-  }
-}
-
-test "quoted commas and quotes within one line are read as written" {
-  for cell in scribbles(5) {
-    sheet = Sheet.parse("a,b\nx,\"{cell.replace("\"", "\"\"")}\"\nx,x", required: [])
-    expect sheet.rows.map(row => row.cell("b") else "") == [cell, "x"]
-  }
 }
