@@ -36,11 +36,14 @@ fn expect_agreement(code: Str) {
     expect problem is :syntax(_)
 
     // Only the new parser looks out for fractions, and for the period of dr.
-    if problem != :syntax(:may_be_fraction) and not code.contains("(dr.2") {
+    if problem is not :syntax(:may_be_fraction | :period_after_dr) {
       expect OldReader.parse(code) fails _
     }
   }
 }
+
+// This period can't be a decimal point, so both parsers refuse it.
+expect OldReader.parse("4/6x400g (dr. 240g)") fails _
 
 test "a rewrite that changes the pack is refused, even if the total is the same" {
   rewritten = each("24x400g", "6/4x400g", "1/4/6x400g", "4/6x0.4kg", "4/6x400", "?")

@@ -38,7 +38,8 @@ test "the count of cases can outgrow an Int" {
 type Small = Int where 1 <= it <= 9
 type Grams = Int where 1 <= it <= 60
 
-// Tries every count of cases of every two offers, and sorts them by the ticket's words.
+// Tries every count of cases of every two offers. The cheapest wins, then the one with fewer
+// offers, and then the one with more cases of the earliest offer.
 fn best_by_trying_all(offered: [(Small, Small)], grams: Int) -> List<Int> {
   var ways = List<List<Int>>()
   for a in 0..offered.size {

@@ -1,5 +1,5 @@
 #!/usr/bin/env python3
-"""Times buy on the ticket's 500 ingredients with 10 offers each, with the largest needs.
+"""Times buy on 500 ingredients with 10 offers each, with the largest needs.
 
 Every offer can be used and none covers a need in 20 cases, so every pair of offers is tried.
 """
