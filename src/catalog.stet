@@ -4,7 +4,7 @@ import ./offers { Offer, Quote, is_quoted }
 import ./sheets { Problem, Row, Sheet, is_reported }
 import ./units { Dimension }
 
-pub type Catalog { by_ingredient: Map<Text, List<Offer>>, pub readonly unread: List<Problem> }
+pub type Catalog { by_ingredient: Map<Text, List<Offer>>, pub readonly problems: List<Problem> }
 
 pub spec fn Catalog.offers_of(self, ingredient: Ingredient) -> [Offer] {
   @by_ingredient.get(ingredient.name) else []
@@ -29,30 +29,30 @@ pub fn Catalog.parse(text: Str, known: Ingredients) -> Catalog {
   claim if Sheet.parse(text, columns) returns sheet {
     succeeds
       and every row in sheet.rows {
-        result.has_filed(row, known) or is_reported(row.line, result.unread)
+        result.has_filed(row, known) or is_reported(row.line, result.problems)
       }
-      and result.by_ingredient.values().sum(filed => filed.size) + result.unread.size
+      and result.by_ingredient.values().sum(filed => filed.size) + result.problems.size
         == sheet.rows.size
   }
 
   rows = Sheet.parse(text, required: columns).rows
-  var by_ingredient = Map<Text, List<Offer>>(), unread = List<Problem>()
+  var by_ingredient = Map<Text, List<Offer>>(), problems = List<Problem>()
   for index, row in rows {
     invariant every done in rows[..index] {
-      is_filed(done, by_ingredient, known) or is_reported(done.line, unread)
+      is_filed(done, by_ingredient, known) or is_reported(done.line, problems)
     }
 
-    invariant by_ingredient.values().sum(filed => filed.size) + unread.size == index
+    invariant by_ingredient.values().sum(filed => filed.size) + problems.size == index
 
     (ingredient, offer) = (known.named_in(row), Offer.from_row(row)) catch e {
-      unread.push(Problem { line: row.line, reason: "{e}" })
+      problems.push(Problem { line: row.line, reason: "{e}" })
       continue
     }
 
     by_ingredient.get_or_insert(ingredient.name, []).push(offer)
   }
 
-  Catalog { by_ingredient, unread }
+  Catalog { by_ingredient, problems }
 }
 
 // An offer may be left out only if it can't be measured or priced.
@@ -61,12 +61,12 @@ pub spec fn is_quoted_or_reported(
   ingredient: Ingredient,
   wanted: Dimension,
   quotes: [Quote],
-  left_out: [Problem],
+  offer_problems: [Problem],
 ) -> Bool {
   if offer.is_usable(ingredient.details, wanted) {
     is_quoted(offer, quotes)
   } else {
-    is_reported(offer.line, left_out)
+    is_reported(offer.line, offer_problems)
   }
 }
 
@@ -80,16 +80,16 @@ pub fn Catalog.quotes(
   self,
   ingredient: Ingredient,
   wanted: Dimension,
-  edit left_out: List<Problem>,
+  edit offer_problems: List<Problem>,
 ) -> List<Quote> {
   // Every offer is either quoted or reported.
-  claim result.size + left_out.size - old left_out.size
+  claim result.size + offer_problems.size - old offer_problems.size
     == (@by_ingredient.get(ingredient.name)?.size else 0)
 
   claim result.size == measurable(@offers_of(ingredient), ingredient, wanted)
-  claim (old left_out).is_prefix_of(left_out)
+  claim (old offer_problems).is_prefix_of(offer_problems)
   claim every offer in @offers_of(ingredient) {
-    is_quoted_or_reported(offer, ingredient, wanted, result, left_out)
+    is_quoted_or_reported(offer, ingredient, wanted, result, offer_problems)
   }
 
   // Every quote is for this ingredient, and in this dimension.
@@ -102,13 +102,13 @@ pub fn Catalog.quotes(
   for index, offer in offered {
     // Each offer so far is in one list or the other, and none is quoted twice.
     invariant every done in offered[..index] {
-      is_quoted_or_reported(done, ingredient, wanted, quotes, left_out)
+      is_quoted_or_reported(done, ingredient, wanted, quotes, offer_problems)
     }
 
     invariant quotes.size == measurable(offered[..index], ingredient, wanted)
 
     quote = Quote.of(offer, ingredient.details, wanted) catch e {
-      left_out.push(Problem { line: offer.line, reason: "{e}" })
+      offer_problems.push(Problem { line: offer.line, reason: "{e}" })
       continue
     }
 

@@ -13,12 +13,12 @@ test "each row of offers is filed under its ingredient, or reported with its rea
   offered = Catalog.parse(sheet, known)
   expect offered.by_ingredient["rice"].map(offer => offer.line) == [2, 5]
   expect offered.by_ingredient["oats"].map(offer => offer.line) == [4]
-  expect offered.unread is [problem] and problem.line == 3 and problem.reason.starts_with(reason)
+  expect offered.problems is [problem] and problem.line == 3 and problem.reason.starts_with(reason)
 }
 
 test "a price with a comma isn't cut short by a spare column" {
   known = Ingredients.parse("ingredient,unit\nsaffron,g")
   offered = Catalog.parse("ingredient,supplier,pack,price,\nsaffron,A,500g,1,250.00", known)
-  expect offered.unread.map(problem => problem.reason)
+  expect offered.problems.map(problem => problem.reason)
     == ["price: \"1,250.00\" isn't a price above 0, such as 12.50"]
 }

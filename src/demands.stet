@@ -31,14 +31,14 @@ spec fn Demand.is_sum_of(self, given: [Need]) -> Bool {
 }
 
 // `rows` are all for one ingredient. Returns none if none of them can be converted.
-fn Demand.of(rows: [Need], edit unusable: List<Problem>) -> Demand? {
+fn Demand.of(rows: [Need], edit need_problems: List<Problem>) -> Demand? {
   claim if result is some(demand) {
     demand.ingredient == rows[0].ingredient and demand.is_sum_of(rows)
   }
 
-  claim (old unusable).is_prefix_of(unusable)
+  claim (old need_problems).is_prefix_of(need_problems)
   claim every need in rows {
-    is_reported(need.line, unusable) or (result is some(demand) and demand.rows.has(need))
+    is_reported(need.line, need_problems) or (result is some(demand) and demand.rows.has(need))
   }
 
   first = try rows.first()
@@ -51,7 +51,10 @@ fn Demand.of(rows: [Need], edit unusable: List<Problem>) -> Demand? {
     invariant counted == rows[..index].filter(
       done => can_convert(done.quantity.dimension, unit.dimension, ingredient.details)
     )
-    invariant every done in rows[..index] { is_reported(done.line, unusable) or counted.has(done) }
+    invariant every done in rows[..index] {
+      is_reported(done.line, need_problems) or counted.has(done)
+    }
+
     invariant amounts.size == counted.size and every i in 0..counted.size {
       every end: End {
         amounts[i].at(end) == need_at(end, counted[i], ingredient, unit)
@@ -60,7 +63,7 @@ fn Demand.of(rows: [Need], edit unusable: List<Problem>) -> Demand? {
 
     amount = ingredient.details.convert(need.quantity, unit.dimension) catch e {
       reason = "need: can't be added up in {unit.name}: {e}"
-      unusable.push(Problem { line: need.line, reason })
+      need_problems.push(Problem { line: need.line, reason })
       continue
     }
 
@@ -76,7 +79,7 @@ fn Demand.of(rows: [Need], edit unusable: List<Problem>) -> Demand? {
 }
 
 // `listed` is in the order of each ingredient's first usable row.
-pub data Demands { listed: List<Demand>, unusable: List<Problem> }
+pub data Demands { listed: List<Demand>, problems: List<Problem> }
 
 spec fn Demand.adds_up(self, needs: [Need]) -> Bool {
   @is_sum_of(needs.filter(need => need.ingredient.name == @ingredient.name))
@@ -90,33 +93,33 @@ spec fn is_counted(need: Need, listed: [Demand]) -> Bool {
 pub fn Demands.of(needs: Needs) -> Demands {
   claim every demand in result.listed { demand.adds_up(needs.listed) }
   claim every need in needs.listed {
-    is_counted(need, result.listed) or is_reported(need.line, result.unusable)
+    is_counted(need, result.listed) or is_reported(need.line, result.problems)
   }
 
-  claim needs.unread.is_prefix_of(result.unusable)
+  claim needs.problems.is_prefix_of(result.problems)
 
   // No ingredient is listed twice, which would count its stock twice.
   claim every name: Text {
     result.listed.count(demand => demand.ingredient.name == name) <= 1
   }
 
-  var listed = List<Demand>(), unusable = copy needs.unread
+  var listed = List<Demand>(), need_problems = copy needs.problems
   by_name = needs.listed.group_by(need => need.ingredient.name)
   for _, rows in by_name {
     invariant every demand in listed { demand.adds_up(needs.listed) }
     invariant every need in needs.listed {
       _rest.has(need.ingredient.name)
         or is_counted(need, listed)
-        or is_reported(need.line, unusable)
+        or is_reported(need.line, need_problems)
     }
 
     invariant every name: Text {
       listed.count(demand => demand.ingredient.name == name) <= if _rest.has(name) { 0 } else { 1 }
     }
 
-    if Demand.of(rows, edit unusable) is some(demand) { listed.push(demand) }
+    if Demand.of(rows, edit need_problems) is some(demand) { listed.push(demand) }
   }
 
   listed.sort_by(demand => demand.rows[0].line)
-  Demands { listed, unusable }
+  Demands { listed, problems: need_problems }
 }

@@ -33,11 +33,11 @@ test "mixed rows add up in the ingredient's unit, with the widest range and no y
 test "a row that can't be converted is reported, and doesn't decide its ingredient's place" {
   demands = demands_in("cream,2kg\noil,1l\ncream,500ml\ntofu,1kg")
   expect demands.shown() == ["oil 1000.0 as l", "cream 500.0 as l"]
-  expect demands.unusable.map(problem => problem.line) == [5, 2]
-  expect demands.unusable[1].reason.ends_with("without the ingredient's density")
+  expect demands.problems.map(problem => problem.line) == [5, 2]
+  expect demands.problems[1].reason.ends_with("without the ingredient's density")
 }
 
 test "an ingredient is left out if none of its rows can be converted" {
   demands = demands_in("egg,1kg\negg,1l")
-  expect demands.listed.is_empty() and demands.unusable.map(problem => problem.line) == [2, 3]
+  expect demands.listed.is_empty() and demands.problems.map(problem => problem.line) == [2, 3]
 }

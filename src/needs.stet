@@ -37,13 +37,13 @@ pub fn Need.no_offer_problem(self) -> Problem {
   Problem { line: @line, reason: "no offer of {@ingredient.name} can be used" }
 }
 
-pub data Needs { listed: List<Need> = [], unread: List<Problem> = [] }
+pub data Needs { listed: List<Need> = [], problems: List<Problem> = [] }
 
 pub spec fn Needs.accounts_for(self, row: Row, known: Ingredients) -> Bool {
   if states_a_need(row, known) {
     any need in @listed { need.is_read_from(row, known) }
   } else {
-    is_reported(row.line, @unread)
+    is_reported(row.line, @problems)
   }
 }
 
@@ -55,13 +55,13 @@ pub fn Needs.parse(text: Str, known: Ingredients) -> Needs {
     succeeds
       and every row in sheet.rows { result.accounts_for(row, known) }
       and every need in result.listed { need.is_from_one_of(sheet.rows, known) }
-      and result.listed.size + result.unread.size == sheet.rows.size
+      and result.listed.size + result.problems.size == sheet.rows.size
   }
 
   var needs = Needs {}
   for row in Sheet.parse(text, required: columns).rows {
     need = read_need(row, known) catch e {
-      needs.unread.push(Problem { line: row.line, reason: "{e}" })
+      needs.problems.push(Problem { line: row.line, reason: "{e}" })
       continue
     }
 

@@ -21,5 +21,5 @@ test "a row that can't be used is reported with its reason" {
   )
   needs = needs_in("egg,1dz,\n{row}\negg,2dz,")
   expect needs.listed.map(need => need.line) == [2, 4]
-  expect needs.unread is [problem] and problem.line == 3 and problem.reason.ends_with(reason)
+  expect needs.problems is [problem] and problem.line == 3 and problem.reason.ends_with(reason)
 }

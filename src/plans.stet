@@ -44,22 +44,22 @@ spec fn costs_at_least(offer: Offer, need: Need, cents: Int) -> Bool {
   }
 }
 
-spec fn misfits_are_reported(need: Need, offered: Catalog, left_out: [Problem]) -> Bool {
+spec fn misfits_are_reported(need: Need, offered: Catalog, offer_problems: [Problem]) -> Bool {
   every offer in offered.offers_of(need.ingredient) {
-    can_supply(offer, need) or is_reported(offer.line, left_out)
+    can_supply(offer, need) or is_reported(offer.line, offer_problems)
   }
 }
 
-fn Purchase.of(need: Need, offered: Catalog, edit left_out: List<Problem>) -> Purchase? {
+fn Purchase.of(need: Need, offered: Catalog, edit offer_problems: List<Problem>) -> Purchase? {
   spec choices = offered.offers_of(need.ingredient)
   claim (result is none) == every offer in choices { not can_supply(offer, need) }
   claim if result is some(purchase) { purchase.need == need and purchase.is_best_of(choices) }
-  claim (old left_out).is_prefix_of(left_out)
-  claim misfits_are_reported(need, offered, left_out)
+  claim (old offer_problems).is_prefix_of(offer_problems)
+  claim misfits_are_reported(need, offered, offer_problems)
 
   // Offers are measured in the need's own dimension. Going by way of the ingredient's could widen
   // a range twice, or ask for a density that isn't needed.
-  quotes = offered.quotes(need.ingredient, need.quantity.dimension, edit left_out)
+  quotes = offered.quotes(need.ingredient, need.quantity.dimension, edit offer_problems)
   order = try orders.cheapest(quotes, need.quantity.amount.high)
   proof quote_speaks_for_label(order.cases.value(), order.quote, need)
   prove every quote in quotes { costs_at_least(quote.offer, need, order.cents.value()) } by {
@@ -80,14 +80,17 @@ proof fn quote_speaks_for_label(cases: Int, quote: Quote, need: Need) {
     == orders.covers(cases, quote.usable.low, need.quantity.amount.high)
 }
 
-// `left_out` is about the sheet of offers, and `unmet` is about the sheet of needs.
-pub data Plan { purchases: List<Purchase>, left_out: List<Problem>, unmet: List<Problem> }
+pub data Plan {
+  purchases: List<Purchase>,
+  offer_problems: List<Problem>,
+  need_problems: List<Problem>,
+}
 
 // True if the need is bought at the best price, or else reported because no offer can supply it.
 spec fn Plan.answers(self, need: Need, offered: Catalog) -> Bool {
   choices = offered.offers_of(need.ingredient)
   if every offer in choices { not can_supply(offer, need) } {
-    is_reported(need.line, @unmet)
+    is_reported(need.line, @need_problems)
   } else {
     any purchase in @purchases { purchase.need == need and purchase.is_best_of(choices) }
   }
@@ -95,31 +98,33 @@ spec fn Plan.answers(self, need: Need, offered: Catalog) -> Bool {
 
 pub fn Plan.of(needs: Needs, offered: Catalog) -> Plan {
   claim every need in needs.listed { result.answers(need, offered) }
-  claim every need in needs.listed { misfits_are_reported(need, offered, result.left_out) }
+  claim every need in needs.listed { misfits_are_reported(need, offered, result.offer_problems) }
 
   // Nothing is bought twice, and the rows that couldn't be read are still reported.
-  claim result.purchases.size + result.unmet.size == needs.listed.size + needs.unread.size
-  claim offered.unread.is_prefix_of(result.left_out) and needs.unread.is_prefix_of(result.unmet)
+  claim result.purchases.size + result.need_problems.size == needs.listed.size + needs.problems.size
+  claim offered.problems.is_prefix_of(result.offer_problems)
+    and needs.problems.is_prefix_of(result.need_problems)
 
   // However many needs meet the same bad offer, its problem is kept once.
-  claim every later in offered.unread.size..result.left_out.size {
-    every earlier in offered.unread.size..later {
-      result.left_out[earlier] != result.left_out[later]
+  claim every later in offered.problems.size..result.offer_problems.size {
+    every earlier in offered.problems.size..later {
+      result.offer_problems[earlier] != result.offer_problems[later]
     }
   }
 
-  var purchases = List<Purchase>(), misfits = Set<Problem>(), unmet = copy needs.unread
+  var purchases = List<Purchase>()
+  var offer_problems = Set<Problem>(), need_problems = copy needs.problems
   for need in needs.listed {
-    var left_out = List<Problem>()
-    match Purchase.of(need, offered, edit left_out) {
+    var found = List<Problem>()
+    match Purchase.of(need, offered, edit found) {
       some(purchase) => purchases.push(purchase)
-      none => unmet.push(need.no_offer_problem())
+      none => need_problems.push(need.no_offer_problem())
     }
 
-    misfits.extend(left_out)
+    offer_problems.extend(found)
   }
 
-  Plan { purchases, left_out: offered.unread + misfits.keys(), unmet }
+  Plan { purchases, offer_problems: offered.problems + offer_problems.keys(), need_problems }
 }
 
 pub fn Plan.total_cents(self) -> Nat {

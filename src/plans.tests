@@ -26,5 +26,5 @@ test "many needs for one ingredient don't multiply its problems" {
   known = Ingredients.parse("ingredient,unit\ncream,l")
   offered = Catalog.parse("ingredient,supplier,pack,price\n{"cream,A,1kg,5\n".repeat(20)}", known)
   plan = Plan.of(Needs.parse("ingredient,need\n{"cream,5l\n".repeat(20)}", known), offered)
-  expect plan.left_out.size == 20
+  expect plan.offer_problems.size == 20
 }

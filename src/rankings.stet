@@ -7,9 +7,9 @@ import ./sheets { Problem, Row, is_reported }
 pub data Ranked { ingredient: Ingredient, quotes: List<Quote> }
 
 // True if each of the ingredient's offers is here, or is reported because it can't be used.
-spec fn Ranked.is_complete(self, offered: Catalog, left_out: [Problem]) -> Bool {
+spec fn Ranked.is_complete(self, offered: Catalog, offer_problems: [Problem]) -> Bool {
   every offer in offered.offers_of(@ingredient) {
-    is_quoted_or_reported(offer, @ingredient, @ingredient.unit.dimension, @quotes, left_out)
+    is_quoted_or_reported(offer, @ingredient, @ingredient.unit.dimension, @quotes, offer_problems)
   }
 }
 
@@ -33,45 +33,45 @@ fn Ranked.of(
   ingredient: Ingredient,
   offered: Catalog,
   by: RankBy,
-  edit left_out: List<Problem>,
+  edit offer_problems: List<Problem>,
 ) -> Ranked {
   claim result.ingredient == ingredient
-  claim result.is_complete(offered, left_out)
+  claim result.is_complete(offered, offer_problems)
   claim result.is_fair(by)
   claim result.adds_nothing(offered)
-  claim (old left_out).is_prefix_of(left_out)
+  claim (old offer_problems).is_prefix_of(offer_problems)
 
-  var quotes = offered.quotes(ingredient, ingredient.unit.dimension, edit left_out)
+  var quotes = offered.quotes(ingredient, ingredient.unit.dimension, edit offer_problems)
   offers.rank(edit quotes, by)
   Ranked { ingredient, quotes }
 }
 
-pub data Rankings { lists: List<Ranked>, left_out: List<Problem> }
+pub data Rankings { lists: List<Ranked>, offer_problems: List<Problem> }
 
 spec fn Rankings.is_complete(self, known: Ingredients, offered: Catalog) -> Bool {
   @lists.map(list => list.ingredient) == known.all()
-    and offered.unread.is_prefix_of(@left_out)
-    and every list in @lists { list.is_complete(offered, @left_out) }
+    and offered.problems.is_prefix_of(@offer_problems)
+    and every list in @lists { list.is_complete(offered, @offer_problems) }
 }
 
 pub fn Rankings.of(known: Ingredients, offered: Catalog, by: RankBy) -> Rankings {
   claim result.is_complete(known, offered)
   claim every list in result.lists { list.is_fair(by) and list.adds_nothing(offered) }
 
-  var lists = List<Ranked>(), left_out = copy offered.unread
+  var lists = List<Ranked>(), offer_problems = copy offered.problems
   for ingredient in known.all() {
-    lists.push(Ranked.of(ingredient, offered, by, edit left_out))
+    lists.push(Ranked.of(ingredient, offered, by, edit offer_problems))
   }
 
-  Rankings { lists, left_out }
+  Rankings { lists, offer_problems }
 }
 
 // This joins the claims of Catalog.parse and Rankings.of, so that no row is lost between them.
 pub proof fn no_row_drops_out(row: Row, known: Ingredients, offered: Catalog, rankings: Rankings) {
-  require offered.has_filed(row, known) or is_reported(row.line, offered.unread)
+  require offered.has_filed(row, known) or is_reported(row.line, offered.problems)
   require rankings.is_complete(known, offered)
 
-  claim is_reported(row.line, rankings.left_out) or any list in rankings.lists {
+  claim is_reported(row.line, rankings.offer_problems) or any list in rankings.lists {
     known.is_named_in(row, list.ingredient)
       and any quote in list.quotes { quote.offer.is_read_from(row) }
   }

@@ -60,7 +60,9 @@ fn nesting(counts: [packs.Count]) -> Text {
 }
 
 pub fn rank(rankings: Rankings) -> Report {
-  claim every problem in rankings.left_out { result.problems.has(problem_line("offers", problem)) }
+  claim every problem in rankings.offer_problems {
+    result.problems.has(problem_line("offers", problem))
+  }
 
   var rows: List<List<Text>> = [
     ["ingredient", "rank", "supplier", "pack", "price", "usable", "usable price"],
@@ -82,7 +84,7 @@ pub fn rank(rankings: Rankings) -> Report {
 
   Report {
     output: unicode.format_table(rows, [:left, :right, :left, :left, :right]),
-    problems: problem_lines("offers", rankings.left_out),
+    problems: problem_lines("offers", rankings.offer_problems),
   }
 }
 
@@ -92,8 +94,11 @@ fn price_per(quote: Quote, unit: Unit) -> Text {
 }
 
 pub fn order(plan: Plan) -> Report {
-  claim every problem in plan.left_out { result.problems.has(problem_line("offers", problem)) }
-  claim every problem in plan.unmet { result.problems.has(problem_line("needs", problem)) }
+  claim every problem in plan.offer_problems {
+    result.problems.has(problem_line("offers", problem))
+  }
+
+  claim every problem in plan.need_problems { result.problems.has(problem_line("needs", problem)) }
 
   var rows: List<List<Text>> = [
     ["ingredient", "need", "supplier", "pack", "cases", "usable", "cost"],
@@ -114,20 +119,24 @@ pub fn order(plan: Plan) -> Report {
   rows.push(["total", "", "", "", "", "", ratios.with_point(plan.total_cents(), 2)])
   Report {
     output: unicode.format_table(rows, [:left, :left, :left, :left, :right, :left, :right]),
-    problems: problem_lines("offers", plan.left_out) + problem_lines("needs", plan.unmet),
+    problems: problem_lines("offers", plan.offer_problems)
+      + problem_lines("needs", plan.need_problems),
   }
 }
 
 pub fn buy(list: ShoppingList) -> Report {
-  claim every problem in list.left_out { result.problems.has(problem_line("offers", problem)) }
-  claim every problem in list.unmet { result.problems.has(problem_line("needs", problem)) }
-  claim every problem in list.uncounted { result.problems.has(problem_line("stock", problem)) }
+  claim every problem in list.offer_problems {
+    result.problems.has(problem_line("offers", problem))
+  }
+
+  claim every problem in list.need_problems { result.problems.has(problem_line("needs", problem)) }
+  claim every problem in list.stock_problems { result.problems.has(problem_line("stock", problem)) }
 
   Report {
     output: "{amounts_table(list.items)}\n{suppliers_table(suppliers.gather(list.items))}",
-    problems: problem_lines("offers", list.left_out)
-      + problem_lines("needs", list.unmet)
-      + problem_lines("stock", list.uncounted),
+    problems: problem_lines("offers", list.offer_problems)
+      + problem_lines("needs", list.need_problems)
+      + problem_lines("stock", list.stock_problems),
   }
 }
 

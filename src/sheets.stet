@@ -12,7 +12,8 @@ pub CellError is Shown {
   fn text(self) -> Text { "{@column}: {@reason}" }
 }
 
-// Why a row was left out.
+// Why a row was left out. It doesn't name its sheet, so a list of these is for one sheet. That
+// sheet's own type calls it `problems`, and other code names the sheet, as in `offer_problems`.
 pub data Problem { line: Size, reason: Text }
 
 pub spec fn is_reported(line: Int, problems: [Problem]) -> Bool {

@@ -82,9 +82,9 @@ spec fn Item.costs_at_least(self, a: Offer, b: Offer, cents: Int) -> Bool {
   }
 }
 
-spec fn misfits_are_reported(demand: Demand, offered: Catalog, left_out: [Problem]) -> Bool {
+spec fn misfits_are_reported(demand: Demand, offered: Catalog, offer_problems: [Problem]) -> Bool {
   every offer in offered.offers_of(demand.ingredient) {
-    can_supply(offer, demand) or is_reported(offer.line, left_out)
+    can_supply(offer, demand) or is_reported(offer.line, offer_problems)
   }
 }
 
@@ -97,7 +97,7 @@ fn Item.of(
   demand: Demand,
   in_stock: Range?,
   offered: Catalog,
-  edit left_out: List<Problem>,
+  edit offer_problems: List<Problem>,
 ) -> Item? {
   claim (result is none) == (is_short(demand, in_stock) and has_no_offer(demand, offered))
   claim if result is some(item) {
@@ -107,15 +107,15 @@ fn Item.of(
       and item.is_cheapest_of(offered.offers_of(demand.ingredient))
   }
 
-  claim (old left_out).is_prefix_of(left_out)
+  claim (old offer_problems).is_prefix_of(offer_problems)
   claim if is_short(demand, in_stock) {
-    misfits_are_reported(demand, offered, left_out)
+    misfits_are_reported(demand, offered, offer_problems)
   } else {
-    left_out == old left_out
+    offer_problems == old offer_problems
   }
 
   shortfall = shortfall_of(demand.amount, in_stock) else return Item { demand, in_stock, mix: none }
-  quotes = offered.quotes(demand.ingredient, demand.unit.dimension, edit left_out)
+  quotes = offered.quotes(demand.ingredient, demand.unit.dimension, edit offer_problems)
   item = Item { demand, in_stock, mix: try mixes.cheapest(quotes, shortfall) }
   proof best_mix_is_just_enough(item, quotes, shortfall.value())
   proof best_mix_is_cheapest(item, offered.offers_of(demand.ingredient), quotes, shortfall.value())
@@ -138,12 +138,11 @@ pub fn Item.orders(self) -> List<Order> { @mix?.orders() else [] }
 // The usable amount in all of the cases that are bought.
 pub fn Item.bought(self) -> Range? { ranges.total(@orders().map(order => order.usable())) }
 
-// The problems are about the sheets of offers, needs and stock, in that order.
 pub data ShoppingList {
   items: List<Item>,
-  left_out: List<Problem>,
-  unmet: List<Problem>,
-  uncounted: List<Problem>,
+  offer_problems: List<Problem>,
+  need_problems: List<Problem>,
+  stock_problems: List<Problem>,
 }
 
 // True if it has the stock that the sheet gives, and buys the rest at the best price.
@@ -154,10 +153,15 @@ spec fn Item.is_right(self, held: Stock, offered: Catalog) -> Bool {
 }
 
 // True if it's listed, or else each of its rows is reported because no offer can supply it.
-spec fn is_answered(demand: Demand, offered: Catalog, items: [Item], unmet: [Problem]) -> Bool {
+spec fn is_answered(
+  demand: Demand,
+  offered: Catalog,
+  items: [Item],
+  need_problems: [Problem],
+) -> Bool {
   (any item in items { item.demand == demand })
     or (has_no_offer(demand, offered)
-      and every need in demand.rows { is_reported(need.line, unmet) })
+      and every need in demand.rows { is_reported(need.line, need_problems) })
 }
 
 pub fn ShoppingList.of(wanted: Demands, held: Stock, offered: Catalog) -> ShoppingList {
@@ -165,7 +169,9 @@ pub fn ShoppingList.of(wanted: Demands, held: Stock, offered: Catalog) -> Shoppi
     wanted.listed.has(item.demand) and item.is_right(held, offered)
   }
 
-  claim every demand in wanted.listed { is_answered(demand, offered, result.items, result.unmet) }
+  claim every demand in wanted.listed {
+    is_answered(demand, offered, result.items, result.need_problems)
+  }
 
   // Nothing is bought twice.
   claim every name: Text {
@@ -175,26 +181,28 @@ pub fn ShoppingList.of(wanted: Demands, held: Stock, offered: Catalog) -> Shoppi
 
   // What can't be measured is reported, and so is what couldn't be read.
   claim every item in result.items {
-    item.mix is none or misfits_are_reported(item.demand, offered, result.left_out)
+    item.mix is none or misfits_are_reported(item.demand, offered, result.offer_problems)
   }
 
   claim every demand in wanted.listed {
-    held.misfits_are_reported(demand.ingredient, demand.unit.dimension, result.uncounted)
+    held.misfits_are_reported(demand.ingredient, demand.unit.dimension, result.stock_problems)
   }
 
-  claim offered.unread.is_prefix_of(result.left_out)
-    and wanted.unusable.is_prefix_of(result.unmet)
-    and held.unread.is_prefix_of(result.uncounted)
+  claim offered.problems.is_prefix_of(result.offer_problems)
+    and wanted.problems.is_prefix_of(result.need_problems)
+    and held.problems.is_prefix_of(result.stock_problems)
 
   var items = List<Item>()
-  var left_out = copy offered.unread, unmet = copy wanted.unusable, uncounted = copy held.unread
+  var offer_problems = copy offered.problems
+  var need_problems = copy wanted.problems
+  var stock_problems = copy held.problems
   for demand in wanted.listed {
-    in_stock = held.usable(demand.ingredient, demand.unit.dimension, edit uncounted)
-    match Item.of(demand, in_stock, offered, edit left_out) {
+    in_stock = held.usable(demand.ingredient, demand.unit.dimension, edit stock_problems)
+    match Item.of(demand, in_stock, offered, edit offer_problems) {
       some(item) => items.push(item)
-      none => unmet.extend(demand.rows.map(need => need.no_offer_problem()))
+      none => need_problems.extend(demand.rows.map(need => need.no_offer_problem()))
     }
   }
 
-  ShoppingList { items, left_out, unmet, uncounted }
+  ShoppingList { items, offer_problems, need_problems, stock_problems }
 }

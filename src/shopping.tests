@@ -22,18 +22,18 @@ test "the most that's needed is set against the least that's in stock" {
 
 test "with just enough in stock, nothing is bought and no offer is measured" {
   list = listed("beef,A,1l,1\nbeef,A,1kg,", "beef,1kg\nbeef,2kg", "beef,3x1kg")
-  expect list.grams_bought() == ["none"] and list.unmet.is_empty()
-  expect lines(list.left_out) == [3]
+  expect list.grams_bought() == ["none"] and list.need_problems.is_empty()
+  expect lines(list.offer_problems) == [3]
 }
 
 test "if no offer can be used, each row of needs is reported once" {
   list = listed("beef,A,1l,1", "beef,1kg\nbeef,1l\nbeef,2kg", "beef,1kg\nbeef,1l")
-  expect list.items.is_empty() and lines(list.unmet).sorted() == [2, 3, 4]
-  expect lines(list.left_out) == [2] and lines(list.uncounted) == [3]
+  expect list.items.is_empty() and lines(list.need_problems).sorted() == [2, 3, 4]
+  expect lines(list.offer_problems) == [2] and lines(list.stock_problems) == [3]
 }
 
 test "stock and offers are measured as the needs are, and only if there are some" {
   list = listed("cream,A,1l,1\ncream,A,2g,9", "cream,5g", "cream,1g\ncream,1l\nbeef,1l")
   expect list.grams_bought() == ["4.0"]
-  expect lines(list.left_out) == [2] and lines(list.uncounted) == [3]
+  expect lines(list.offer_problems) == [2] and lines(list.stock_problems) == [3]
 }

@@ -12,7 +12,7 @@ import ./units { Dimension }
 // One row's food, as it was delivered.
 pub data Lot { line: Size, code: CheckedPack }
 
-pub data Stock { by_ingredient: Map<Text, List<Lot>> = Map(), unread: List<Problem> = [] }
+pub data Stock { by_ingredient: Map<Text, List<Lot>> = Map(), problems: List<Problem> = [] }
 
 spec fn Lot.is_read_from(self, row: Row) -> Bool {
   opaque
@@ -53,32 +53,32 @@ fn Stock.of(rows: [Row], known: Ingredients) -> Stock {
   claim every row in rows {
     is_skipped(row, known)
       or is_filed(row, result.by_ingredient, known)
-      or is_reported(row.line, result.unread)
+      or is_reported(row.line, result.problems)
   }
 
-  claim result.by_ingredient.values().sum(lots => lots.size) + result.unread.size
+  claim result.by_ingredient.values().sum(lots => lots.size) + result.problems.size
     == rows.count(row => not is_skipped(row, known))
 
-  var by_ingredient = Map<Text, List<Lot>>(), unread = List<Problem>()
+  var by_ingredient = Map<Text, List<Lot>>(), problems = List<Problem>()
   for index, row in rows {
     invariant every done in rows[..index] {
       is_skipped(done, known)
         or is_filed(done, by_ingredient, known)
-        or is_reported(done.line, unread)
+        or is_reported(done.line, problems)
     }
 
-    invariant by_ingredient.values().sum(lots => lots.size) + unread.size
+    invariant by_ingredient.values().sum(lots => lots.size) + problems.size
       == rows[..index].count(done => not is_skipped(done, known))
 
     (ingredient, held) = (known.named_in(row), Lot.from_row(row)) catch e {
-      unread.push(Problem { line: row.line, reason: "{e}" })
+      problems.push(Problem { line: row.line, reason: "{e}" })
       continue
     }
 
     if held is some(lot) { by_ingredient.get_or_insert(ingredient.name, []).push(lot) }
   }
 
-  Stock { by_ingredient, unread }
+  Stock { by_ingredient, problems }
 }
 
 // Returns none if the row says that there's nothing.
@@ -124,10 +124,10 @@ pub spec fn Stock.misfits_are_reported(
   self,
   ingredient: Ingredient,
   wanted: Dimension,
-  left_out: [Problem],
+  stock_problems: [Problem],
 ) -> Bool {
   every lot in @lots_of(ingredient) {
-    can_measure(lot.code.pack, ingredient.details, wanted) or is_reported(lot.line, left_out)
+    can_measure(lot.code.pack, ingredient.details, wanted) or is_reported(lot.line, stock_problems)
   }
 }
 
@@ -136,11 +136,11 @@ pub fn Stock.usable(
   self,
   ingredient: Ingredient,
   wanted: Dimension,
-  edit left_out: List<Problem>,
+  edit stock_problems: List<Problem>,
 ) -> Range? {
   claim @comes_to(result, ingredient, wanted)
-  claim @misfits_are_reported(ingredient, wanted, left_out)
-  claim (old left_out).is_prefix_of(left_out)
+  claim @misfits_are_reported(ingredient, wanted, stock_problems)
+  claim (old stock_problems).is_prefix_of(stock_problems)
 
   lots = try @by_ingredient.get(ingredient.name)
   var amounts = List<Range>()
@@ -153,7 +153,11 @@ pub fn Stock.usable(
     }
 
     amount = contents.usable(lot.code.pack, ingredient.details, wanted) catch e {
-      left_out.push(Problem { line: lot.line, reason: "have: \"{lot.code.house_code}\": {e}" })
+      stock_problems.push(Problem {
+        line: lot.line,
+        reason: "have: \"{lot.code.house_code}\": {e}",
+      })
+
       continue
     }
 

@@ -2,7 +2,7 @@
 fn beans_in(rows: Str) -> (Text, List<Text>) {
   known = Ingredients.parse("ingredient,unit,bare_unit,yield_percent\nbeans,kg,g,80\nrice,kg,,")
   stock = Stock.parse("Ingredient,Have\n{rows}", known)
-  var problems = copy stock.unread
+  var problems = copy stock.problems
   grams = stock.usable(known.all()[0], :weight, edit problems)
   shown = grams?.written(end => end.to_fixed(1)) else "none"
   (shown, problems.map(problem => "{problem.line} {problem.reason}"))
@@ -40,7 +40,7 @@ test "a row that can't be used counts for nothing, and is reported" {
 
 test "a decimal comma isn't taken for a zero" {
   known = Ingredients.parse("ingredient,unit\nrice,kg")
-  expect Stock.parse("ingredient,have,\nrice,0,5kg", known).unread.size == 1
+  expect Stock.parse("ingredient,have,\nrice,0,5kg", known).problems.size == 1
 }
 
 test "another ingredient's stock is read, but isn't measured" {
