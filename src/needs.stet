@@ -77,19 +77,17 @@ fn read_need(row: Row, known: Ingredients) -> Need {
 
   ingredient = known.named_in(row)
   cell = row.text("need")
-  measure = Measure.parse(cell) catch e { fail bad_need(cell, e.message) }
+  measure = Measure.parse(cell) catch e { fail CellError.quoting("need", cell, e.message) }
 
   // The bare unit describes suppliers' codes. A cook's 25 is hardly in the grams of their 6x400.
-  if measure.unit is :bare { fail bad_need(cell, "there's no unit") }
+  if measure.unit is :bare { fail CellError.quoting("need", cell, "there's no unit") }
 
-  Need {
-    line: row.line,
-    ingredient,
-    quantity: ingredient.details.settle(measure) catch e { fail bad_need(cell, e.message) },
-    unit: ingredient.details.settle_unit(measure.unit) catch e { fail bad_need(cell, e.message) },
+  (quantity, unit) = (
+    ingredient.details.settle(measure),
+    ingredient.details.settle_unit(measure.unit),
+  ) catch e {
+    fail CellError.quoting("need", cell, e.message)
   }
-}
 
-fn bad_need(cell: Str, reason: Str) -> CellError {
-  CellError { column: "need", reason: "\"{cell}\": {reason}" }
+  Need { line: row.line, ingredient, quantity, unit }
 }

@@ -29,9 +29,7 @@ pub fn Offer.from_row(row: Row) -> Offer {
   claim if succeeds { result.is_read_from(row) }
 
   cell = row.text("pack")
-  code = CheckedPack.read(cell) catch e {
-    fail CellError { column: "pack", reason: "\"{cell}\": {e}" }
-  }
+  code = CheckedPack.read(cell) catch e { fail CellError.quoting("pack", cell, "{e}") }
 
   price =
     row.value("price", "a price above 0, such as 12.50", text => Price.of(try Money.read(text)))
@@ -82,7 +80,7 @@ pub fn Quote.of(offer: Offer, known: Details, wanted: Dimension) -> Quote {
   }
 
   usable = contents.usable(offer.code.pack, known, wanted) catch e {
-    fail CellError { column: "pack", reason: "\"{offer.code.house_code}\": {e}" }
+    fail CellError.quoting("pack", offer.code.house_code, "{e}")
   }
 
   cents = billing.case_cents(offer.price, offer.per, offer.code.pack, known) catch e {

@@ -8,6 +8,11 @@ pub data SheetError { message: Text }
 // A fault in one row.
 pub data CellError { column: Text, reason: Text }
 
+// For a cell that's there but can't be used. It's shown as in `pack: "0kg": the reason`.
+pub fn CellError.quoting(column: Str, cell: Str, reason: Str) -> CellError {
+  CellError { column, reason: "\"{cell}\": {reason}" }
+}
+
 pub CellError is Shown {
   fn text(self) -> Text { "{@column}: {@reason}" }
 }

@@ -94,13 +94,10 @@ fn Lot.from_row(row: Row) -> Lot? {
   // Nobody sells half a sack, but a kitchen may well have one.
   if packs.has_fraction_in_counts(cell) {
     advice = "it may have a fraction, so write the amount, or use an x for nesting"
-    fail CellError { column: "have", reason: "\"{cell}\": {advice}" }
+    fail CellError.quoting("have", cell, advice)
   }
 
-  code = CheckedPack.read(cell) catch e {
-    fail CellError { column: "have", reason: "\"{cell}\": {e}" }
-  }
-
+  code = CheckedPack.read(cell) catch e { fail CellError.quoting("have", cell, "{e}") }
   Lot { line: row.line, code }
 }
 
@@ -153,11 +150,8 @@ pub fn Stock.usable(
     }
 
     amount = contents.usable(lot.code.pack, ingredient.details, wanted) catch e {
-      stock_problems.push(Problem {
-        line: lot.line,
-        reason: "have: \"{lot.code.house_code}\": {e}",
-      })
-
+      fault = CellError.quoting("have", lot.code.house_code, "{e}")
+      stock_problems.push(Problem { line: lot.line, reason: "{fault}" })
       continue
     }
 
