@@ -55,6 +55,22 @@ pub fn Catalog.parse(text: Str, known: Ingredients) -> Catalog {
   Catalog { by_ingredient, problems }
 }
 
+// True if any of the ingredient's offers can be used.
+pub spec fn Catalog.can_supply(self, ingredient: Ingredient, wanted: Dimension) -> Bool {
+  any offer in @offers_of(ingredient) { offer.is_usable(ingredient.details, wanted) }
+}
+
+pub spec fn Catalog.unusable_are_reported(
+  self,
+  ingredient: Ingredient,
+  wanted: Dimension,
+  offer_problems: [Problem],
+) -> Bool {
+  every offer in @offers_of(ingredient) {
+    offer.is_usable(ingredient.details, wanted) or is_reported(offer.line, offer_problems)
+  }
+}
+
 // An offer may be left out only if it can't be measured or priced.
 pub spec fn is_quoted_or_reported(
   offer: Offer,

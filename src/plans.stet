@@ -18,10 +18,6 @@ spec fn is_enough(cases: Int, offer: Offer, need: Need) -> Bool {
       .at_most(usable_at(:low, pack, known, wanted).times(whole(cases)))
 }
 
-spec fn can_supply(offer: Offer, need: Need) -> Bool {
-  offer.is_usable(need.ingredient.details, need.quantity.dimension)
-}
-
 pub type Purchase { pub readonly need: Need, pub readonly order: Order }
   // The kitchen doesn't run short, and pays for no spare case.
   claim is_enough(@order.cases.value(), @order.quote.offer, @need)
@@ -44,18 +40,12 @@ spec fn costs_at_least(offer: Offer, need: Need, cents: Int) -> Bool {
   }
 }
 
-spec fn misfits_are_reported(need: Need, offered: Catalog, offer_problems: [Problem]) -> Bool {
-  every offer in offered.offers_of(need.ingredient) {
-    can_supply(offer, need) or is_reported(offer.line, offer_problems)
-  }
-}
-
 fn Purchase.of(need: Need, offered: Catalog, edit offer_problems: List<Problem>) -> Purchase? {
   spec choices = offered.offers_of(need.ingredient)
-  claim (result is none) == every offer in choices { not can_supply(offer, need) }
+  claim (result is not none) == offered.can_supply(need.ingredient, need.quantity.dimension)
   claim if result is some(purchase) { purchase.need == need and purchase.is_best_of(choices) }
   claim (old offer_problems).is_prefix_of(offer_problems)
-  claim misfits_are_reported(need, offered, offer_problems)
+  claim offered.unusable_are_reported(need.ingredient, need.quantity.dimension, offer_problems)
 
   // Offers are measured in the need's own dimension. Going by way of the ingredient's could widen
   // a range twice, or ask for a density that isn't needed.
@@ -89,16 +79,18 @@ pub data Plan {
 // True if the need is bought at the best price, or else reported because no offer can supply it.
 spec fn Plan.answers(self, need: Need, offered: Catalog) -> Bool {
   choices = offered.offers_of(need.ingredient)
-  if every offer in choices { not can_supply(offer, need) } {
-    is_reported(need.line, @need_problems)
-  } else {
+  if offered.can_supply(need.ingredient, need.quantity.dimension) {
     any purchase in @purchases { purchase.need == need and purchase.is_best_of(choices) }
+  } else {
+    is_reported(need.line, @need_problems)
   }
 }
 
 pub fn Plan.of(needs: Needs, offered: Catalog) -> Plan {
   claim every need in needs.listed { result.answers(need, offered) }
-  claim every need in needs.listed { misfits_are_reported(need, offered, result.offer_problems) }
+  claim every need in needs.listed {
+    offered.unusable_are_reported(need.ingredient, need.quantity.dimension, result.offer_problems)
+  }
 
   // Nothing is bought twice, and the rows that couldn't be read are still reported.
   claim result.purchases.size + result.need_problems.size == needs.listed.size + needs.problems.size

@@ -16,10 +16,6 @@ import ./stock { Stock }
 // `in_stock` is usable food. `mix` is none if that's enough.
 pub data Item { demand: Demand, in_stock: Range?, mix: Mix? }
 
-spec fn can_supply(offer: Offer, demand: Demand) -> Bool {
-  offer.is_usable(demand.ingredient.details, demand.unit.dimension)
-}
-
 // This goes by the pack and the ingredient, and not by an amount that the code worked out.
 spec fn least_in(cases: Int, offer: Offer, demand: Demand) -> Fraction {
   usable_at(:low, offer.code.pack, demand.ingredient.details, demand.unit.dimension)
@@ -34,8 +30,8 @@ spec fn is_short(demand: Demand, in_stock: Range?) -> Bool {
 spec fn Item.is_enough(self, of_a: Int, a: Offer, of_b: Int, b: Offer) -> Bool {
   opaque
   coming = least_in(of_a, a, @demand).plus(least_in(of_b, b, @demand))
-  can_supply(a, @demand)
-    and can_supply(b, @demand)
+  a.is_usable(@demand.ingredient.details, @demand.unit.dimension)
+    and b.is_usable(@demand.ingredient.details, @demand.unit.dimension)
     and @demand.amount.at(:high).at_most(end_of(@in_stock, :low).plus(coming))
 }
 
@@ -82,16 +78,6 @@ spec fn Item.costs_at_least(self, a: Offer, b: Offer, cents: Int) -> Bool {
   }
 }
 
-spec fn misfits_are_reported(demand: Demand, offered: Catalog, offer_problems: [Problem]) -> Bool {
-  every offer in offered.offers_of(demand.ingredient) {
-    can_supply(offer, demand) or is_reported(offer.line, offer_problems)
-  }
-}
-
-spec fn has_no_offer(demand: Demand, offered: Catalog) -> Bool {
-  every offer in offered.offers_of(demand.ingredient) { not can_supply(offer, demand) }
-}
-
 // Returns none if the ingredient is short and none of its offers can be used.
 fn Item.of(
   demand: Demand,
@@ -99,7 +85,9 @@ fn Item.of(
   offered: Catalog,
   edit offer_problems: List<Problem>,
 ) -> Item? {
-  claim (result is none) == (is_short(demand, in_stock) and has_no_offer(demand, offered))
+  claim (result is none)
+    == (is_short(demand, in_stock)
+      and not offered.can_supply(demand.ingredient, demand.unit.dimension))
   claim if result is some(item) {
     identical(item.demand, demand)
       and identical(item.in_stock, in_stock)
@@ -109,7 +97,7 @@ fn Item.of(
 
   claim (old offer_problems).is_prefix_of(offer_problems)
   claim if is_short(demand, in_stock) {
-    misfits_are_reported(demand, offered, offer_problems)
+    offered.unusable_are_reported(demand.ingredient, demand.unit.dimension, offer_problems)
   } else {
     offer_problems == old offer_problems
   }
@@ -160,7 +148,7 @@ spec fn is_answered(
   need_problems: [Problem],
 ) -> Bool {
   (any item in items { item.demand == demand })
-    or (has_no_offer(demand, offered)
+    or (not offered.can_supply(demand.ingredient, demand.unit.dimension)
       and every need in demand.rows { is_reported(need.line, need_problems) })
 }
 
@@ -181,11 +169,14 @@ pub fn ShoppingList.of(wanted: Demands, held: Stock, offered: Catalog) -> Shoppi
 
   // What can't be measured is reported, and so is what couldn't be read.
   claim every item in result.items {
-    item.mix is none or misfits_are_reported(item.demand, offered, result.offer_problems)
+    item.mix is none
+      or offered.unusable_are_reported(
+        item.demand.ingredient, item.demand.unit.dimension, result.offer_problems,
+      )
   }
 
   claim every demand in wanted.listed {
-    held.misfits_are_reported(demand.ingredient, demand.unit.dimension, result.stock_problems)
+    held.unusable_are_reported(demand.ingredient, demand.unit.dimension, result.stock_problems)
   }
 
   claim offered.problems.is_prefix_of(result.offer_problems)

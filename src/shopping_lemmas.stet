@@ -48,7 +48,8 @@ proof fn best_mix_is_cheapest(item: Item, offered: [Offer], quotes: [Quote], sho
   require item.mix is some(best) and best.is_best(quotes, shortfall)
   require every quote in quotes { offered.has(quote.offer) }
   require every offer in offered {
-    not can_supply(offer, item.demand) or offers.is_quoted(offer, quotes)
+    not offer.is_usable(item.demand.ingredient.details, item.demand.unit.dimension)
+      or offers.is_quoted(offer, quotes)
   }
 
   claim item.is_cheapest_of(offered)

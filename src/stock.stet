@@ -117,7 +117,7 @@ pub spec fn Stock.comes_to(
   }
 }
 
-pub spec fn Stock.misfits_are_reported(
+pub spec fn Stock.unusable_are_reported(
   self,
   ingredient: Ingredient,
   wanted: Dimension,
@@ -136,7 +136,7 @@ pub fn Stock.usable(
   edit stock_problems: List<Problem>,
 ) -> Range? {
   claim @comes_to(result, ingredient, wanted)
-  claim @misfits_are_reported(ingredient, wanted, stock_problems)
+  claim @unusable_are_reported(ingredient, wanted, stock_problems)
   claim (old stock_problems).is_prefix_of(stock_problems)
 
   lots = try @by_ingredient.get(ingredient.name)
