@@ -1,4 +1,5 @@
 // The sheet of offers, sorted out by ingredient. Each offer that's left out gets a Problem.
+import ./filing { Filed, file_rows, is_filed }
 import ./ingredients { Ingredient, Ingredients }
 import ./offers { Offer, Quote, is_quoted }
 import ./sheets { Problem, Row, Sheet, is_reported }
@@ -15,13 +16,6 @@ pub spec fn Catalog.has_filed(self, row: Row, known: Ingredients) -> Bool {
   is_filed(row, @by_ingredient, known)
 }
 
-spec fn is_filed(row: Row, by_ingredient: Map<Text, List<Offer>>, known: Ingredients) -> Bool {
-  row.cell("ingredient") is some(name)
-    and known.find(name) is some(ingredient)
-    and by_ingredient.get(ingredient.name) is some(filed)
-    and any offer in filed { offer.is_read_from(row) }
-}
-
 pub const columns: [Str] = ["ingredient", "supplier", "pack", "price"]
 
 pub fn Catalog.parse(text: Str, known: Ingredients) -> Catalog {
@@ -35,23 +29,8 @@ pub fn Catalog.parse(text: Str, known: Ingredients) -> Catalog {
         == sheet.rows.size
   }
 
-  rows = Sheet.parse(text, required: columns).rows
-  var by_ingredient = Map<Text, List<Offer>>(), problems = List<Problem>()
-  for index, row in rows {
-    invariant every done in rows[..index] {
-      is_filed(done, by_ingredient, known) or is_reported(done.line, problems)
-    }
-
-    invariant by_ingredient.values().sum(filed => filed.size) + problems.size == index
-
-    (ingredient, offer) = (known.named_in(row), Offer.from_row(row)) catch e {
-      problems.push(Problem { line: row.line, reason: "{e}" })
-      continue
-    }
-
-    by_ingredient.get_or_insert(ingredient.name, []).push(offer)
-  }
-
+  Filed { by_ingredient, problems } =
+    take file_rows<Offer>(Sheet.parse(text, required: columns).rows, known)
   Catalog { by_ingredient, problems }
 }
 

@@ -4,6 +4,7 @@ import ./billing { Money, Per, Price }
 import ./checked { CheckedPack }
 import ./contents
 import ./details { Details }
+import ./filing { Entry }
 import ./fractions { Fraction, whole }
 import ./meaning { can_measure, usable_at, usable_if_fullest }
 import ./ranges { End, Range }
@@ -14,28 +15,30 @@ import ./units { Dimension }
 // `line` is its place in the sheet, and `price` is for one `per`.
 pub data Offer { line: Size, supplier: Text, code: CheckedPack, price: Price, per: Per }
 
-pub spec fn Offer.is_read_from(self, row: Row) -> Bool {
-  opaque
-  @line == row.line
-    and row.cell("supplier") == @supplier
-    and row.cell("pack") is some(code)
-    and checked.reads_as(code, @code.pack)
-    and row.cell("price") is some(price)
-    and Money.read(price) == @price
-    and if row.cell("per") is some(per) { Per.read(per) == @per } else { @per is :case }
-}
+pub Offer is Entry {
+  spec fn is_read_from(self, row: Row) -> Bool {
+    opaque
+    @line == row.line
+      and row.cell("supplier") == @supplier
+      and row.cell("pack") is some(code)
+      and checked.reads_as(code, @code.pack)
+      and row.cell("price") is some(price)
+      and Money.read(price) == @price
+      and if row.cell("per") is some(per) { Per.read(per) == @per } else { @per is :case }
+  }
 
-pub fn Offer.from_row(row: Row) -> Offer {
-  claim if succeeds { result.is_read_from(row) }
+  spec fn says_none(_row: Row) -> Bool { false }
 
-  cell = row.text("pack")
-  code = CheckedPack.read(cell) catch e { fail CellError.quoting("pack", cell, "{e}") }
+  fn from_row(row: Row) -> Offer? {
+    cell = row.text("pack")
+    code = CheckedPack.read(cell) catch e { fail CellError.quoting("pack", cell, "{e}") }
 
-  price =
-    row.value("price", "a price above 0, such as 12.50", text => Price.of(try Money.read(text)))
-  a_per = "case, cs, or a unit of weight or volume, such as lb, kg or gal"
-  per = row.optional("per", a_per, Per.read) else :case
-  Offer { line: row.line, supplier: row.text("supplier"), code, price, per }
+    price =
+      row.value("price", "a price above 0, such as 12.50", text => Price.of(try Money.read(text)))
+    a_per = "case, cs, or a unit of weight or volume, such as lb, kg or gal"
+    per = row.optional("per", a_per, Per.read) else :case
+    Offer { line: row.line, supplier: row.text("supplier"), code, price, per }
+  }
 }
 
 // True if it can be both measured and priced.
