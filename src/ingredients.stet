@@ -20,14 +20,14 @@ pub fn Ingredients.parse(text: Str) -> Ingredients {
   sheet = Sheet.parse(text, required: ["ingredient", "unit"])
 
   // Ignoring a misspelled yield_percent would make every order too small.
-  if sheet.columns.first_where(column => not column.is_empty() and not columns.has(column))
+  if sheet.headings.first_where(column => not column.is_empty() and not columns.has(column))
       is some(column) {
     fail SheetError { message: "the column \"{column}\" isn't one of {columns.join(", ")}" }
   }
 
   var by_key = Map<Text, Ingredient>()
   for row in sheet.rows {
-    if row.cell("") is some(cell) {
+    if row.unheaded is some(cell) {
       fail SheetError { message: "line {row.line}: \"{cell}\" is in a column that has no heading" }
     }
 

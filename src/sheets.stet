@@ -25,9 +25,14 @@ pub spec fn is_reported(line: Int, problems: [Problem]) -> Bool {
   any problem in problems { problem.line == line }
 }
 
-pub type Row { pub readonly line: Size, cells: Map<Text, Text> }
+// Empty cells aren't kept.
+pub type Row {
+  pub readonly line: Size,
+  pub readonly unheaded: Text?,  // the last of its cells that has no heading
+  cells: Map<Text, Text>,        // the others, by their headings
+}
 
-pub data Sheet { columns: List<Text>, rows: List<Row> }
+pub data Sheet { headings: List<Text>, rows: List<Row> }
 
 // Headings and cells are trimmed, headings are put in lower case, and empty rows are skipped.
 pub fn Sheet.parse(text: Str, required: [Str]) -> Sheet {
@@ -40,7 +45,7 @@ pub fn Sheet.parse(text: Str, required: [Str]) -> Sheet {
 
   sheet = parse_csv(text) catch e { fail SheetError { message: "{e}" } }
   for column in required {
-    if not sheet.columns.has(column) { fail SheetError { message: "there's no {column} column" } }
+    if not sheet.headings.has(column) { fail SheetError { message: "there's no {column} column" } }
   }
 
   sheet
@@ -53,8 +58,12 @@ pub fn Sheet.parse(text: Str, required: [Str]) -> Sheet {
 fn find_multiline_row(text: Str) -> Size? {
   var reader = csv.reader(text, ',')
   loop {
-    has_row = reader.next() catch e {
-      return if e.kind is :unclosed_quote or e.line > reader.line { reader.line } else { none }
+    has_row = reader.next() catch fault {
+      return if has_open_quote_at_line_end(fault, row_start: reader.line) {
+        reader.line
+      } else {
+        none
+      }
     }
 
     if not has_row { return none }
@@ -62,38 +71,67 @@ fn find_multiline_row(text: Str) -> Size? {
   }
 }
 
-// This doesn't use `csv.named_reader`, which compares headings before they can be trimmed, and so
-// takes two blank ones for a repeat if each holds a space.
+// A malformed row has no cells to look in. But only a quote can carry a row past the end of its
+// line, so one did if the reader had reached a later line by the time that it found the fault.
+fn has_open_quote_at_line_end(fault: csv.ParseError, row_start: Size) -> Bool {
+  reached_later_line = fault.line > row_start
+  reached_later_line or fault.kind is :unclosed_quote
+}
+
 fn parse_csv(text: Str) -> Sheet {
   var reader = csv.reader(text, ','), rows = List<Row>()
-  columns = if reader.next() { reader.row.map(read_heading) } else { List<Text>() }
-  named = columns.filter(column => not column.is_empty())
+  headings = read_headings(edit reader)
+  while next_row(edit reader, headings.size) {
+    row = Row.of(reader.line, reader.row, headings)
+    if not row.is_blank() { rows.push(row) }
+  }
+
+  Sheet { headings, rows }
+}
+
+// This doesn't use `csv.named_reader`, which compares headings before they can be trimmed, and so
+// takes two blank ones for a repeat if each holds a space.
+fn read_headings(edit reader: csv.Reader) -> List<Text> {
+  if not reader.next() { return [] }
+  headings = reader.row.map(read_heading)
+  named = headings.filter(heading => not heading.is_empty())
   if Set.of(named).size < named.size {
     fail csv.ParseError { line: reader.line, kind: :duplicate_column }
   }
 
-  while reader.next() {
-    if reader.row.size != columns.size {
-      fail csv.ParseError { line: reader.line, kind: :wrong_cell_count }
-    }
+  headings
+}
 
-    var cells = Map<Text, Text>()
-    for index, column in columns {
-      written = if column.is_empty() {
-        reader.row[index]
-      } else {
-        whole_cell(reader.row, columns, index)
-      }
-
-      cell = unicode.trim(written)
-      if not cell.is_empty() { cells[column] = cell }
-    }
-
-    if not cells.is_empty() { rows.push(Row { line: reader.line, cells }) }
+// Moves on to the next row, which has to have this many cells. Returns false if there's none.
+fn next_row(edit reader: csv.Reader, cells: Size) -> Bool {
+  if not reader.next() { return false }
+  if reader.row.size != cells {
+    fail csv.ParseError { line: reader.line, kind: :wrong_cell_count }
   }
 
-  Sheet { columns, rows }
+  true
 }
+
+fn Row.of(line: Size, written: [Text], headings: [Text]) -> Row {
+  var row = Row { line, unheaded: none, cells: Map() }
+  for index, heading in headings {
+    if heading.is_empty() {
+      if trimmed(written[index]) is some(cell) { row.unheaded = cell }
+    } else if trimmed(whole_cell(written, headings, index)) is some(cell) {
+      row.cells[heading] = cell
+    }
+  }
+
+  row
+}
+
+// Returns none if the cell is empty.
+fn trimmed(written: Str) -> Text? {
+  cell = unicode.trim(written)
+  if cell.is_empty() { none } else { cell }
+}
+
+fn Row.is_blank(self) -> Bool { @cells.is_empty() and @unheaded is none }
 
 fn read_heading(cell: Str) -> Text { unicode.trim_where(cell, is_unseen).lower_ascii() }
 

@@ -21,6 +21,11 @@ test "every row that isn't blank is kept, with its own line" (rows: List<Written
   expect sheet.rows.map(row => (Int(row.line), row.cell("name") else "")) == expected
 }
 
+test "a row keeps the last of its cells that has no heading" {
+  sheet = Sheet.parse(",name,,\n1,rice, 2 ,\n,oats,,", required: [])
+  expect sheet.rows.map(row => row.unheaded else "none") == ["2", "none"]
+}
+
 // Every text that's made of up to `most` of these parts.
 fn typings(parts: [Str], most: Int) -> List<Text> {
   if most == 0 { return [""] }
@@ -108,6 +113,13 @@ test ditto_line {
   "a,b\nx,\"call,,,,,\nfirst\""                     => "line 2"  // a note that looks like a row
 }
 
+test "a fault within one line isn't blamed on a line break" {
+  row = each("x,9\" pan", "x,\"a\" b", "x,a\rb")
+  expect Sheet.parse("a,b\n{row}\nx,x", required: []) fails SheetError(e)
+    and not e.message.contains("ditto")
+    and e.message.contains("on line 2")
+}
+
 // Every space in Unicode but CR and LF, and then the characters that can't be seen.
 const paddings: List<Char> = (
   "\t\u{b}\u{c} \u{85}\u{a0}\u{1680}\u{2000}\u{2001}\u{2002}\u{2003}\u{2004}\u{2005}\u{2006}"
@@ -147,7 +159,7 @@ test "no mix of spaces and unseen characters around a heading changes how a shee
 
 test "nothing else is taken out of a heading" {
   heading = each("p\u{200b}er", "price\u{a0}per", "per\u{2010}", "\u{2061}per", "per\u{ad}")
-  expect Sheet.parse("{heading}\nlb", required: []).columns == [heading]
+  expect Sheet.parse("{heading}\nlb", required: []).headings == [heading]
 }
 
 test "two columns can't have one heading" {
