@@ -1,8 +1,8 @@
 // The sheet of offers, sorted out by ingredient. Each offer that's left out gets a Problem.
 import ./filing { Filed, file_rows, is_filed }
-import ./ingredients { Ingredient, Ingredients }
+import ./ingredients { Ingredient, Ingredients, name_column }
 import ./offers { Offer, Quote, is_quoted }
-import ./sheets { Problem, Row, Sheet, is_reported }
+import ./sheets { Column, Problem, Row, Sheet, is_reported }
 import ./units { Dimension }
 
 pub type Catalog { by_ingredient: Map<Text, List<Offer>>, pub readonly problems: List<Problem> }
@@ -16,7 +16,12 @@ pub spec fn Catalog.has_filed(self, row: Row, known: Ingredients) -> Bool {
   is_filed(row, @by_ingredient, known)
 }
 
-pub const columns: [Str] = ["ingredient", "supplier", "pack", "price"]
+pub const columns: [Column] = [
+  name_column,
+  Column { heading: "supplier", content: :name },
+  Column { heading: "pack" },
+  Column { heading: "price", content: :money },
+]
 
 pub fn Catalog.parse(text: Str, known: Ingredients) -> Catalog {
   // Each row is filed or reported. None is made up or counted twice.

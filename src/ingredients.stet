@@ -4,7 +4,7 @@ import ./details { Details, Form, Percent }
 import ./packs { Measure, Millionths, Number }
 import ./ranges { Range }
 import ./ratios { Ratio }
-import ./sheets { Row, Sheet, SheetError }
+import ./sheets { Column, Row, Sheet, SheetError }
 import ./units { Unit, WrittenUnit }
 
 // Its offers are compared in `unit`.
@@ -12,17 +12,20 @@ pub data Ingredient { name: Text, unit: Unit, details: Details }
 
 pub type Ingredients { by_key: Map<Text, Ingredient> }
 
-const columns: List<Text> = [
+// Every sheet says which ingredient a row is about in this column.
+pub const name_column = Column { heading: "ingredient", content: :name }
+
+const known_headings: List<Text> = [
   "ingredient", "unit", "form", "bare_unit", "density", "piece_weight", "yield_percent", "notes",
 ]
 
 pub fn Ingredients.parse(text: Str) -> Ingredients {
-  sheet = Sheet.parse(text, required: ["ingredient", "unit"])
+  sheet = Sheet.parse(text, required: [name_column, Column { heading: "unit" }])
 
   // Ignoring a misspelled yield_percent would make every order too small.
-  if sheet.headings.first_where(column => not column.is_empty() and not columns.has(column))
+  if sheet.headings.first_where(column => not column.is_empty() and not known_headings.has(column))
       is some(column) {
-    fail SheetError { message: "the column \"{column}\" isn't one of {columns.join(", ")}" }
+    fail SheetError { message: "the column \"{column}\" isn't one of {known_headings.join(", ")}" }
   }
 
   var by_key = Map<Text, Ingredient>()

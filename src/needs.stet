@@ -1,9 +1,9 @@
 // The sheet of what the kitchen needs.
 import ./details { Quantity }
-import ./ingredients { Ingredient, Ingredients }
+import ./ingredients { Ingredient, Ingredients, name_column }
 import ./meaning { is_clear, unit_meant }
 import ./packs { Measure }
-import ./sheets { CellError, Problem, Row, Sheet, is_reported }
+import ./sheets { CellError, Column, Problem, Row, Sheet, is_reported }
 import ./units { Unit }
 
 // `quantity` is of usable food, and `unit` is the one that it was written in.
@@ -47,7 +47,7 @@ pub spec fn Needs.accounts_for(self, row: Row, known: Ingredients) -> Bool {
   }
 }
 
-const columns: [Str] = ["ingredient", "need"]
+const columns: [Column] = [name_column, Column { heading: "need" }]
 
 pub fn Needs.parse(text: Str, known: Ingredients) -> Needs {
   // Each row is listed as it was written or else reported. None is made up or counted twice.

@@ -1,6 +1,7 @@
 // Reads CSV files that people keep in a spreadsheet.
 import csv
 import unicode
+import ./spills { Content }
 
 // A fault that makes the whole sheet unusable.
 pub data SheetError { message: Text }
@@ -32,10 +33,13 @@ pub type Row {
   cells: Map<Text, Text>,        // the others, by their headings
 }
 
+// A column that a sheet has to have. Any other is taken to hold `:other`.
+pub data Column { heading: Str, content: Content = :other }
+
 pub data Sheet { headings: List<Text>, rows: List<Row> }
 
 // Headings and cells are trimmed, headings are put in lower case, and empty rows are skipped.
-pub fn Sheet.parse(text: Str, required: [Str]) -> Sheet {
+pub fn Sheet.parse(text: Str, required: [Column]) -> Sheet {
   if find_multiline_row(text) is some(line) {
     fail SheetError {
       message: "line {line}: a cell runs past the end of its line, as it does after a ditto mark "
@@ -43,9 +47,11 @@ pub fn Sheet.parse(text: Str, required: [Str]) -> Sheet {
     }
   }
 
-  sheet = parse_csv(text) catch e { fail SheetError { message: "{e}" } }
+  sheet = parse_csv(text, required) catch e { fail SheetError { message: "{e}" } }
   for column in required {
-    if not sheet.headings.has(column) { fail SheetError { message: "there's no {column} column" } }
+    if not sheet.headings.has(column.heading) {
+      fail SheetError { message: "there's no {column.heading} column" }
+    }
   }
 
   sheet
@@ -78,11 +84,12 @@ fn has_open_quote_at_line_end(fault: csv.ParseError, row_start: Size) -> Bool {
   reached_later_line or fault.kind is :unclosed_quote
 }
 
-fn parse_csv(text: Str) -> Sheet {
+fn parse_csv(text: Str, required: [Column]) -> Sheet {
   var reader = csv.reader(text, ','), rows = List<Row>()
   headings = read_headings(edit reader)
+  contents = headings.map(heading => content_under(heading, required))
   while next_row(edit reader, headings.size) {
-    row = Row.of(reader.line, reader.row, headings)
+    row = Row.of(reader.line, reader.row, headings, contents)
     if not row.is_blank() { rows.push(row) }
   }
 
@@ -102,6 +109,17 @@ fn read_headings(edit reader: csv.Reader) -> List<Text> {
   headings
 }
 
+fn read_heading(cell: Str) -> Text { unicode.trim_where(cell, is_unseen).lower_ascii() }
+
+// Pasted text brings these with it: spaces, zero-width characters and marks of direction.
+fn is_unseen(char: Char) -> Bool {
+  char.is_space() or char is '\u{200b}'..='\u{200f}' | '\u{2060}' | '\u{feff}'
+}
+
+fn content_under(heading: Str, required: [Column]) -> Content {
+  required.first_where(column => column.heading == heading)?.content else :other
+}
+
 // Moves on to the next row, which has to have this many cells. Returns false if there's none.
 fn next_row(edit reader: csv.Reader, cells: Size) -> Bool {
   if not reader.next() { return false }
@@ -112,13 +130,14 @@ fn next_row(edit reader: csv.Reader, cells: Size) -> Bool {
   true
 }
 
-fn Row.of(line: Size, written: [Text], headings: [Text]) -> Row {
+fn Row.of(line: Size, written: [Text], headings: [Text], contents: [Content]) -> Row {
   var row = Row { line, unheaded: none, cells: Map() }
   for index, heading in headings {
     if heading.is_empty() {
       if trimmed(written[index]) is some(cell) { row.unheaded = cell }
-    } else if trimmed(whole_cell(written, headings, index)) is some(cell) {
-      row.cells[heading] = cell
+    } else {
+      whole = spills.whole_cell(written, headings, index, contents[index])
+      if trimmed(whole) is some(cell) { row.cells[heading] = cell }
     }
   }
 
@@ -126,45 +145,12 @@ fn Row.of(line: Size, written: [Text], headings: [Text]) -> Row {
 }
 
 // Returns none if the cell is empty.
-fn trimmed(written: Str) -> Text? {
+fn trimmed(written: Str) -> Str? {
   cell = unicode.trim(written)
   if cell.is_empty() { none } else { cell }
 }
 
 fn Row.is_blank(self) -> Bool { @cells.is_empty() and @unheaded is none }
-
-fn read_heading(cell: Str) -> Text { unicode.trim_where(cell, is_unseen).lower_ascii() }
-
-// Pasted text brings these with it: spaces, zero-width characters and marks of direction.
-fn is_unseen(char: Char) -> Bool {
-  char.is_space() or char is '\u{200b}'..='\u{200f}' | '\u{2060}' | '\u{feff}'
-}
-
-// A comma that's typed between digits, as in 1,250.00, spills the rest of its cell into the next
-// column. If that has no heading, this puts the rest back, so that the cell isn't taken for 1.
-fn whole_cell(row: [Text], columns: [Text], index: Size) -> Text {
-  var cell = copy row[index]
-  for next in index + 1..row.size {
-    if is_complete(columns[index], cell) { break }
-    rest = row[next]
-    is_between_digits =
-      (cell.bytes.last(), rest.bytes.first()) is (some('0'..='9'), some('0'..='9'))
-    if not (is_between_digits and columns[next].is_empty()) { break }
-    cell.add(",{rest}")
-  }
-
-  cell
-}
-
-// True if the next cell can't be the rest of this one. A name isn't a number, and a price ends with
-// its cents.
-fn is_complete(column: Str, cell: Str) -> Bool {
-  match column {
-    "ingredient" | "supplier" => true
-    "price" => cell.last_bytes(3).bytes is ['.', '0'..='9', '0'..='9']
-    else => false
-  }
-}
 
 // Returns none for an empty cell or a missing column.
 pub fn Row.cell(self, column: Str) -> Text? { @cells.get(column) }

@@ -17,7 +17,7 @@ test "every row that isn't blank is kept, with its own line" (rows: List<Written
     if not row.is_blank { expected.push((index + 2, row.name)) }
   }
 
-  sheet = Sheet.parse(text, required: ["name"])
+  sheet = Sheet.parse(text, required: [Column { heading: "name" }])
   expect sheet.rows.map(row => (Int(row.line), row.cell("name") else "")) == expected
 }
 
@@ -130,7 +130,9 @@ const paddings: List<Char> = (
 // What comes of a sheet with these headings, whether it's read or refused.
 fn outcome_under(headings: [Text]) -> (Sheet?, Text) {
   text = "price,{headings.join(",")}\n1{",250".repeat(headings.size)}"
-  (Sheet.parse(text, required: ["price"]), "") catch e { (none, e.message) }
+  (Sheet.parse(text, required: [Column { heading: "price", content: :money }]), "") catch e {
+    (none, e.message)
+  }
 }
 
 test "no space or unseen character around a heading changes how a sheet is read" {
@@ -166,56 +168,4 @@ test "two columns can't have one heading" {
   expect Sheet.parse("\nper,price,{each("per", "PER ")}", required: []) fails SheetError {
     message: "two columns have the same name, on line 2",
   }
-}
-
-test "no part of a number is lost to the spare columns after it" {
-  number = each("1,250.00", "12,50", "1.250,00", "1,250,000", "6x1,5kg", "0,5-0,6l")
-  column = each("price", "pack", "need")
-  (headings, cells) = each(("", ""), (",", "7,"), ("item,", "7,"))
-  (spare_heading, remark) = each(("", ""), (",", ","), (",", ",call first"), (",", ", 2 days"))
-  header = "{headings}{column}{",".repeat(number.count(","))}{spare_heading},stock"
-  sheet = Sheet.parse("{header}\n{cells}{number}{remark},9", required: [])
-  expect sheet.rows[0].cell(column) == number and sheet.rows[0].cell("stock") == "9"
-}
-
-// With so few characters, most cells begin or end as a number does.
-table Key | text: Str {
-  seven   | "7"
-  zeros   | "00"
-  point   | "."
-  letter  | "k"
-  space   | " "
-}
-
-fn typed(keys: [Key]) -> Text { keys.map(key => key.text).join("") }
-
-// Reads a cell that's followed by others with no heading.
-fn read_before(spare: [Text], column: Str, cell: Str) -> Text {
-  text = "{column}{",".repeat(spare.size)},stock\n{cell},{spare.map(next => "{next},").join("")}9"
-  Sheet.parse(text, required: []).rows[0].cell(column.lower_ascii()) else ""
-}
-
-test "a name is read as written, whatever is after it" (name: List<Key>, spare: List<List<Key>>) {
-  column = each("ingredient", "supplier", "Supplier")
-  expect read_before(spare.map(keys => typed(keys)), column, typed(name)) == typed(name).trim()
-}
-
-test "a price with its cents is read as written, whatever is after it" (
-  whole: u32,
-  cents: u8,
-  spare: List<List<Key>>,
-) {
-  price = "{whole}.{(cents % 100).zero_pad(2)}"
-  expect read_before(spare.map(keys => typed(keys)), "price", price) == price
-}
-
-test "any other number may have been cut at a comma" {
-  (column, cell) = each(
-    ("price", "40"),
-    ("price", "40.5"),
-    ("price", "1.250"),
-    ("pack", "6x1.25"),
-    ("need", "1.25"),
-  )
-  expect read_before(["5"], column, cell) == "{cell},5"
 }

@@ -3,11 +3,11 @@ import ./checked { CheckedPack }
 import ./contents
 import ./filing { Entry, Filed, file_rows, is_filed, is_skipped }
 import ./fractions { sum_of }
-import ./ingredients { Ingredient, Ingredients }
+import ./ingredients { Ingredient, Ingredients, name_column }
 import ./meaning { can_measure, usable_at }
 import ./packs
 import ./ranges { End, Range, end_of }
-import ./sheets { CellError, Problem, Row, Sheet, is_reported }
+import ./sheets { CellError, Column, Problem, Row, Sheet, is_reported }
 import ./units { Dimension }
 
 // One row's food, as it was delivered.
@@ -46,7 +46,7 @@ spec fn Stock.lots_of(self, ingredient: Ingredient) -> [Lot] {
   @by_ingredient.get(ingredient.name) else []
 }
 
-const columns: [Str] = ["ingredient", "have"]
+const columns: [Column] = [name_column, Column { heading: "have" }]
 
 pub fn Stock.parse(text: Str, known: Ingredients) -> Stock {
   Stock.of(Sheet.parse(text, required: columns).rows, known)

@@ -43,6 +43,11 @@ test "a decimal comma isn't taken for a zero" {
   expect Stock.parse("ingredient,have,\nrice,0,5kg", known).problems.size == 1
 }
 
+test "an ingredient's name isn't joined to a cell with no heading" {
+  known = Ingredients.parse("ingredient,unit\nflour 00,kg")
+  expect Stock.parse("ingredient,,have\nflour 00,10442,5kg", known).by_ingredient.has("flour 00")
+}
+
 test "another ingredient's stock is read, but isn't measured" {
   expect beans_in("rice,1l\nrice,lots")
     == ("none", ["3 have: \"lots\": a number is missing or malformed"])
