@@ -31,7 +31,7 @@ pub table SyntaxError | message: Str {
 }
 
 const spaces = ascii_set(" ")
-const number_chars = ascii_set("0123456789.")
+pub const number_chars = ascii_set("0123456789.")
 const letters = ascii_set_where(c => c.is_letter())
 const unit_chars = ascii_set_where(c => c.is_letter() or c is '#' | '.' | ' ')
 
@@ -59,14 +59,6 @@ pub fn Measure.parse(text: Str) -> Measure {
   if not input.is_at_end() { fail SyntaxError.trailing_text }
 
   measure
-}
-
-// True for a plain zero, with or without a unit. It's no pack, but it's how people write "none".
-pub fn is_zero(text: Str) -> Bool {
-  var input = scan.new(text)
-  number = Millionths.read(eat_run(edit input, number_chars))
-  unit = WrittenUnit.read(input.eat_while(unit_chars))
-  number == 0 and unit is not none and input.is_at_end()
 }
 
 data Level { count: Count, has_slash: Bool }

@@ -5,10 +5,10 @@ import ./filing { Entry, Filed, file_rows, is_filed, is_skipped }
 import ./fractions { sum_of }
 import ./ingredients { Ingredient, Ingredients, name_column }
 import ./meaning { can_measure, usable_at }
-import ./packs
+import ./packs { Millionths }
 import ./ranges { End, Range, end_of }
 import ./sheets { CellError, Column, Problem, Row, Sheet, is_reported }
-import ./units { Dimension }
+import ./units { Dimension, WrittenUnit }
 
 // One row's food, as it was delivered.
 pub data Lot { line: Size, code: CheckedPack }
@@ -22,12 +22,12 @@ pub Lot is Entry {
   spec fn says_none(row: Row) -> Bool {
     opaque
     cell = row.cell("have") else return true
-    packs.is_zero(cell)
+    is_plain_zero(cell)
   }
 
   fn from_row(row: Row) -> Lot? {
     cell = try row.cell("have")
-    if packs.is_zero(cell) { return none }
+    if is_plain_zero(cell) { return none }
 
     // Nobody sells half a sack, but a kitchen may well have one.
     if packs.has_fraction_in_counts(cell) {
@@ -38,6 +38,12 @@ pub Lot is Entry {
     code = CheckedPack.read(cell) catch e { fail CellError.quoting("have", cell, "{e}") }
     Lot { line: row.line, code }
   }
+}
+
+// A zero, with or without a unit, is no pack code, but it's how people write "none".
+fn is_plain_zero(cell: Str) -> Bool {
+  unit_start = cell.skip(0, packs.number_chars)
+  Millionths.read(cell[..unit_start]) == 0 and WrittenUnit.read(cell[unit_start..]) is not none
 }
 
 pub data Stock { by_ingredient: Map<Text, List<Lot>> = Map(), problems: List<Problem> = [] }
