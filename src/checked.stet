@@ -1,14 +1,16 @@
 // Accepts a code only if both of the old Python functions agree with the new parser. Nothing can be
 // proved about the Python, so it's checked for each code, and no CheckedPack can skip the check.
+import ./doubts { Doubt, Source }
 import ./old_reader { OldMeasure, OldPack, OldReader }
-import ./packs { Measure, Pack }
+import ./packs { Measure, Pack, SyntaxError }
 
 // `house_code` is the code as the old formatter rewrote it.
 pub type CheckedPack { pub readonly pack: Pack, pub readonly house_code: Text }
   claim reads_as(@house_code, @pack)
 
 pub type CodeError =
-  | syntax(packs.SyntaxError)
+  | syntax(SyntaxError)
+  | doubtful(Doubt)
   | old_parser_differs
   | old_formatter_fails
   | changed_by_rewriting(Text)
@@ -17,6 +19,7 @@ pub CodeError is Shown {
   fn text(self) -> Text {
     match self {
       :syntax(problem) => problem.message
+      :doubtful(doubt) => doubt.message
       :old_parser_differs => "the old parser doesn't read it the same way"
       :old_formatter_fails => "the old formatter can't write it"
       :changed_by_rewriting(code) => "the old formatter's \"{code}\" doesn't read as the same pack"
@@ -24,7 +27,7 @@ pub CodeError is Shown {
   }
 }
 
-pub fn CheckedPack.read(code: Str) -> CheckedPack {
+pub fn CheckedPack.read(code: Str, source: Source = :supplier) -> CheckedPack {
   claim if succeeds { reads_as(code, result.pack) }
 
   // Rewriting keeps every count in its place, and not just their product.
@@ -49,7 +52,13 @@ pub fn CheckedPack.read(code: Str) -> CheckedPack {
     }
   }
 
-  pack = packs.parse(code) catch problem { fail CodeError.syntax(problem) }
+  pack = packs.parse(code, source) catch e {
+    match e {
+      SyntaxError(problem) => fail CodeError.syntax(problem)
+      Doubt(doubt) => fail CodeError.doubtful(doubt)
+    }
+  }
+
   old_pack = to_old_pack(pack)
   if not old_parser_reads_as(code, old_pack) { fail CodeError.old_parser_differs }
 

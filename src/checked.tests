@@ -33,10 +33,10 @@ test "the parsers agree on damaged codes" {
 
 fn expect_agreement(code: Str) {
   _ = CheckedPack.read(code) catch problem {
-    expect problem is :syntax(_)
+    expect problem is :syntax(_) | :doubtful(_)
 
     // Only the new parser looks out for fractions, and for the period of dr.
-    if problem is not :syntax(:may_be_fraction | :period_after_dr) {
+    if problem is not :doubtful(:may_be_fraction | :period_after_dr) {
       expect OldReader.parse(code) fails _
     }
   }

@@ -2,7 +2,10 @@
 //
 //     code    = { count ("/" | "x" | "×" | "*") } measure [ "(" ("dr" | "drained") measure ")" ]
 //     measure = number [ "-" number ] [ unit ]
+//
+// Some codes that fit this grammar are still refused, and doubts.stet lists them.
 import scan
+import ./doubts { Source }
 import ./units { WrittenUnit }
 
 pub type Count = Int where it >= 1
@@ -23,11 +26,12 @@ pub table SyntaxError | message: Str {
   broken_count        | "a count of packs isn't a whole number"
   backward_range      | "a range runs from high to low"
   unknown_unit        | "the unit isn't known"
-  may_be_fraction     | "the last slash may be a fraction, so write it like 1x2gal or like 0.5gal"
-  may_be_grade        | "it looks like a size grade, so give the case's weight, or use an x if it really is nesting"
   expected_drained    | "a drained weight is written like (dr 240g)"
-  period_after_dr     | "a period after dr or drained may be a decimal point, so write it like (dr 240g)"
   trailing_text       | "there's unexpected text after the amount"
+}
+
+pub SyntaxError is Shown {
+  fn text(self) -> Text { @message }
 }
 
 const spaces = ascii_set(" ")
@@ -35,21 +39,15 @@ pub const number_chars = ascii_set("0123456789.")
 const letters = ascii_set_where(c => c.is_letter())
 const unit_chars = ascii_set_where(c => c.is_letter() or c is '#' | '.' | ' ')
 
-pub fn parse(code: Str) -> Pack {
-  // (dr.5kg) may be 5 kg, or half of one.
-  lower = code.lower_ascii()
-  if lower.contains("dr.") or lower.contains("drained.") { fail SyntaxError.period_after_dr }
+// Fails with a Doubt, or else with a SyntaxError.
+pub fn parse(code: Str, source: Source = :supplier) -> Pack {
+  reading = Reading.of(code)
+  if doubts.find(code, reading, source) is some(doubt) { fail doubt }
 
-  var input = scan.new(code), levels = List<Level>()
-  while parse_level(edit input) is some(level) { levels.push(level) }
-
-  size = parse_measure(edit input)
-  drained = parse_drained(edit input)
-  if not input.is_at_end() { fail SyntaxError.trailing_text }
-  if may_be_fraction(levels, size) { fail SyntaxError.may_be_fraction }
-  if may_be_grade(levels, size) { fail SyntaxError.may_be_grade }
-
-  Pack { counts: levels.map(level => level.count), size, drained }
+  match take reading.outcome {
+    :well_formed(pack) => pack
+    :malformed(fault) => fail fault
+  }
 }
 
 // Reads an amount that stands alone, such as a need of "25kg".
@@ -61,67 +59,27 @@ pub fn Measure.parse(text: Str) -> Measure {
   measure
 }
 
-data Level { count: Count, has_slash: Bool }
+// What the grammar alone makes of a code. If it's malformed, `levels` are those before the fault.
+pub data Reading { levels: List<Level>, outcome: Outcome }
 
-const kitchen_fractions: List<(Count, Number)> = [
-  (1, 2),
-  (1, 3),
-  (2, 3),
-  (1, 4),
-  (3, 4),
-  (1, 8),
-  (3, 8),
-  (5, 8),
-  (7, 8),
-]
+pub data Level { count: Count, has_slash: Bool }
+pub type Outcome = well_formed(Pack) | malformed(SyntaxError)
 
-const max_portions_in_unit: Number = 16  // an ounce, of a pound
-
-// Whoever writes 1/2gal may mean half a gallon, and not one jug of two gallons. And 40x1/5lb
-// may be patties at five to the pound, though 1/5lb by itself is an everyday five-pound bag.
-fn may_be_fraction(levels: [Level], size: Measure) -> Bool {
-  last = levels.last() else return false
-  (top, bottom) = (last.count, size.low)
-  is_portion = top == 1 and 2 <= bottom <= max_portions_in_unit and bottom.round(0, :down) == bottom
-  last.has_slash and (kitchen_fractions.has((top, bottom)) or (levels.size > 1 and is_portion))
+fn Reading.of(code: Str) -> Reading {
+  var levels = List<Level>()
+  outcome = Outcome.well_formed(parse_pack(code, edit levels)) catch fault { :malformed(fault) }
+  Reading { levels, outcome }
 }
 
-// True if two neighboring counts are typed as a fraction, as in 1/2 x 25kg. `parse` takes them for
-// nesting, and has to, since the old formatter puts a slash between any two counts.
-pub fn has_fraction_in_counts(code: Str) -> Bool {
-  var input = scan.new(code), outer: Level? = none
-  while (parse_level(edit input) catch _ { none }) is some(inner) {
-    if outer is some(top) and top.has_slash and Number.of(inner.count) is some(bottom) {
-      if kitchen_fractions.has((top.count, bottom)) { return true }
-    }
+fn parse_pack(code: Str, edit levels: List<Level>) -> Pack {
+  var input = scan.new(code)
+  while parse_level(edit input) is some(level) { levels.push(level) }
 
-    outer = inner
-  }
+  size = parse_measure(edit input)
+  drained = parse_drained(edit input)
+  if not input.is_at_end() { fail SyntaxError.trailing_text }
 
-  false
-}
-
-const shrimp_grades: List<(Count, Number)> = [
-  (13, 15),
-  (16, 20),
-  (21, 25),
-  (26, 30),
-  (31, 35),
-  (31, 40),
-  (36, 40),
-  (41, 50),
-  (51, 60),
-  (61, 70),
-  (71, 90),
-]
-
-// 16/20ct means 16 to 20 shrimp in a pound, and says nothing of the case.
-fn may_be_grade(levels: [Level], size: Measure) -> Bool {
-  last = levels.last() else return false
-  last.has_slash
-    and size.low == size.high
-    and size.unit is :clear(:ct) | :bare
-    and shrimp_grades.has((last.count, size.low))
+  Pack { counts: levels.map(level => level.count), size, drained }
 }
 
 // Consumes a count and its separator, or nothing if what comes next has no separator.
@@ -162,6 +120,7 @@ fn parse_number(edit input: scan.Scanner) -> Number {
   Number.of(number) else fail SyntaxError.zero
 }
 
+// This reads (dr.5kg) as half a kilogram, which is why `parse` doubts it.
 fn parse_drained(edit input: scan.Scanner) -> Measure? {
   if not input.eat("(") { return none }
   if eat_run(edit input, letters).lower_ascii() is not "dr" | "drained" {

@@ -29,13 +29,7 @@ pub Lot is Entry {
     cell = try row.cell("have")
     if is_plain_zero(cell) { return none }
 
-    // Nobody sells half a sack, but a kitchen may well have one.
-    if packs.has_fraction_in_counts(cell) {
-      advice = "it may have a fraction, so write the amount, or use an x for nesting"
-      fail CellError.quoting("have", cell, advice)
-    }
-
-    code = CheckedPack.read(cell) catch e { fail CellError.quoting("have", cell, "{e}") }
+    code = CheckedPack.read(cell, :stock) catch e { fail CellError.quoting("have", cell, "{e}") }
     Lot { line: row.line, code }
   }
 }
