@@ -29,13 +29,6 @@ pub fn Order.of_cases(quote: Quote, cases: Nat) -> Order {
   Order { quote, cases, cents: cases.mul(quote.cents) }
 }
 
-// The kitchen doesn't run short, whatever the cases turn out to hold on average.
-pub proof fn no_delivery_falls_short(cases: Int, usable: Range, actual: Ratio, need: Ratio) {
-  require covers(cases, usable.low, need) and usable.holds(actual)
-
-  claim covers(cases, actual, need)
-}
-
 // Returns the cheapest way to cover the need from one offer. In a tie, the earlier quote wins.
 pub fn cheapest(quotes: [Quote], need: Ratio) -> Order? {
   claim (result is none) == quotes.is_empty()

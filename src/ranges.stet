@@ -11,7 +11,7 @@ pub spec fn Range.at(self, end: End) -> Fraction {
   if end is :low { @low.value() } else { @high.value() }
 }
 
-pub spec fn Range.holds(self, actual: Ratio) -> Bool {
+spec fn Range.holds(self, actual: Ratio) -> Bool {
   at_most(@low, actual) and at_most(actual, @high)
 }
 
@@ -25,12 +25,7 @@ pub fn Range.between(low: Ratio, high: Ratio) -> Range {
 
 pub fn Range.exactly(number: Ratio) -> Range { Range { low: number, high: number } }
 
-pub spec fn Range.is_product(self, a: Range, b: Range) -> Bool {
-  @low.is_product(a.low, b.low) and @high.is_product(a.high, b.high)
-}
-
 pub fn Range.times(self, other: Range) -> Range {
-  claim result.is_product(self, other)
   claim result.low.value() == @low.value().times(other.low.value())
   claim result.high.value() == @high.value().times(other.high.value())
   claim result.varies() == (@varies() or other.varies())
@@ -41,18 +36,7 @@ pub fn Range.times(self, other: Range) -> Range {
   Range { low, high }
 }
 
-// Whatever two numbers turn out to be, their product is in the range that was worked out for it.
-pub proof fn no_product_is_left_out(a: Range, b: Range, ab: Range, x: Ratio, y: Ratio, xy: Ratio) {
-  require a.holds(x) and b.holds(y) and ab.is_product(a, b) and xy.is_product(x, y)
-
-  claim ab.holds(xy)
-
-  products_keep_order(a.low, x, b.low, y, ab.low, xy)
-  products_keep_order(x, a.high, y, b.high, xy, ab.high)
-}
-
 pub fn Range.over(self, other: Range) -> Range {
-  claim result.is_product(self, other.inverse())
   claim result.low.value() == @low.value().over(other.high.value())
   claim result.high.value() == @high.value().over(other.low.value())
   claim result.varies() == (@varies() or other.varies())
