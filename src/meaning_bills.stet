@@ -50,32 +50,6 @@ pub proof fn fullest_may_be_packed(pack: Pack, known: Details) {
   claim may_be_packed(fullest(pack, known), pack, known)
 }
 
-// Heavy pieces give more weight or volume, and light ones give more pieces.
-proof fn rate_follows_piece(
-  a: Fraction,
-  b: Fraction,
-  given: Dimension,
-  wanted: Dimension,
-  known: Details,
-) {
-  require match (given is :count, wanted is :count) {
-    (true, false) => rising(a, b)
-    (false, true) => rising(b, a)
-    else => true
-  }
-
-  claim rising(rate(given, wanted, known, a), rate(given, wanted, known, b))
-
-  if given != wanted {
-    over_turns_order(
-      grams_in_one(given, known, a),
-      grams_in_one(given, known, b),
-      grams_in_one(wanted, known, b),
-      grams_in_one(wanted, known, a),
-    )
-  }
-}
-
 pub proof fn fullest_costs_most(
   packed: Delivery,
   cents: Int,

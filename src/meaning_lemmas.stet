@@ -24,6 +24,32 @@ pub proof fn no_delivery_is_left_out(
   }
 }
 
+// Heavy pieces give more weight or volume, and light ones give more pieces.
+proof fn rate_follows_piece(
+  a: Fraction,
+  b: Fraction,
+  given: Dimension,
+  wanted: Dimension,
+  known: Details,
+) {
+  require match (given is :count, wanted is :count) {
+    (true, false) => rising(a, b)
+    (false, true) => rising(b, a)
+    else => true
+  }
+
+  claim rising(rate(given, wanted, known, a), rate(given, wanted, known, b))
+
+  if given != wanted {
+    over_turns_order(
+      grams_in_one(given, known, a),
+      grams_in_one(given, known, b),
+      grams_in_one(wanted, known, b),
+      grams_in_one(wanted, known, a),
+    )
+  }
+}
+
 proof fn better_delivery_gives_more(
   worse: Delivery,
   better: Delivery,
@@ -45,14 +71,7 @@ proof fn better_delivery_gives_more(
     items = whole(product(pack.counts))
     low_rate = rate(given, wanted, known, worse.piece)
     high_rate = rate(given, wanted, known, better.piece)
-    if given != wanted {
-      over_turns_order(
-        grams_in_one(given, known, worse.piece),
-        grams_in_one(given, known, better.piece),
-        grams_in_one(wanted, known, better.piece),
-        grams_in_one(wanted, known, worse.piece),
-      )
-    }
+    rate_follows_piece(worse.piece, better.piece, given, wanted, known)
 
     // The order survives each factor in turn, starting with the counts.
     times_keeps_order(worse.item, better.item, items, items)
