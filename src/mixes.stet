@@ -9,6 +9,10 @@ import ./ratios { Ratio }
 
 const max_top_up = 20  // One of two offers has at most this many cases.
 
+// The same limit as the buyer is promised it, which only claims use. If they took it from
+// `max_top_up`, a slip there would change the promise too, and they'd still be proved.
+pub const promised_top_up = 20
+
 type TopUp = Int where 1 <= it <= max_top_up
 
 // `first` is the earlier offer in the sheet.
@@ -41,7 +45,7 @@ pub spec fn Mix.is_allowed(self, quotes: [Quote]) -> Bool {
     and if @second is some(second) {
       is_from(second, quotes)
         and second.quote != @first.quote
-        and min(@first.cases.value(), second.cases.value()) <= 20
+        and min(@first.cases.value(), second.cases.value()) <= promised_top_up
     }
 }
 
@@ -79,7 +83,9 @@ pub spec fn Mix.is_best(self, quotes: [Quote], shortfall: Fraction) -> Bool {
     and shortfall.at_most(@least_without(0, 0))
     and not shortfall.at_most(@least_without(1, 0))
     and (@second is none or not shortfall.at_most(@least_without(0, 1)))
-    and every a in quotes { top_ups_cost_at_least(20, a, quotes, shortfall, @cost()) }
+    and every a in quotes {
+      top_ups_cost_at_least(promised_top_up, a, quotes, shortfall, @cost())
+    }
 }
 
 fn Mix.of(take a: Order, take b: Order) -> Mix {
@@ -113,7 +119,7 @@ pub fn cheapest(quotes: [Quote], shortfall: Ratio) -> Mix? {
       // The best so far is allowed and covers the shortfall, and nothing that was tried is cheaper.
       invariant best.leads(quotes, shortfall.value(), alone)
       invariant every a in quotes[..index] {
-        top_ups_cost_at_least(20, a, quotes, shortfall.value(), best.cost())
+        top_ups_cost_at_least(promised_top_up, a, quotes, shortfall.value(), best.cost())
       }
 
       invariant top_ups_cost_at_least(cases - 1, quote, quotes, shortfall.value(), best.cost())

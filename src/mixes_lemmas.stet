@@ -92,7 +92,9 @@ proof fn rest_costs_at_least(
 // Every case costs something, and a mix with one case fewer is still allowed.
 proof fn cheapest_has_no_spare(mix: Mix, quotes: [Quote], shortfall: Fraction) {
   require mix.is_allowed(quotes)
-  require every a in quotes { top_ups_cost_at_least(20, a, quotes, shortfall, mix.cost()) }
+  require every a in quotes {
+    top_ups_cost_at_least(promised_top_up, a, quotes, shortfall, mix.cost())
+  }
 
   claim not shortfall.at_most(mix.least_without(1, 0))
   claim mix.second is none or not shortfall.at_most(mix.least_without(0, 1))
@@ -115,8 +117,10 @@ proof fn none_is_cheaper(
   shortfall: Fraction,
   cents: Int,
 ) {
-  require quotes.has(a) and quotes.has(b) and 0 <= min(of_a, of_b) <= 20
-  require every quote in quotes { top_ups_cost_at_least(20, quote, quotes, shortfall, cents) }
+  require quotes.has(a) and quotes.has(b) and 0 <= min(of_a, of_b) <= promised_top_up
+  require every quote in quotes {
+    top_ups_cost_at_least(promised_top_up, quote, quotes, shortfall, cents)
+  }
 
   claim if shortfall.at_most(least_in(of_a, a, of_b, b)) {
     of_a * a.cents.value() + of_b * b.cents.value() >= cents

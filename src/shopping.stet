@@ -5,7 +5,7 @@ import ./catalog { Catalog }
 import ./demands { Demand, Demands }
 import ./fractions { Fraction, whole }
 import ./meaning { usable_at }
-import ./mixes { Mix }
+import ./mixes { Mix, promised_top_up }
 import ./offers { Offer, Quote }
 import ./orders { Cases, Order }
 import ./ranges { Range, end_of }
@@ -53,7 +53,8 @@ spec fn Item.is_cheapest_of(self, offered: [Offer]) -> Bool {
   mix = @mix else return true
   @is_sold(mix.first, offered)
     and (if mix.second is some(second) {
-      @is_sold(second, offered) and min(mix.first.cases.value(), second.cases.value()) <= 20
+      @is_sold(second, offered)
+        and min(mix.first.cases.value(), second.cases.value()) <= promised_top_up
     })
     and every a in offered {
       every b in offered { @costs_at_least(a, b, mix.cost()) }
@@ -67,7 +68,7 @@ spec fn Item.is_sold(self, order: Order, offered: [Offer]) -> Bool {
 }
 
 spec fn Item.costs_at_least(self, a: Offer, b: Offer, cents: Int) -> Bool {
-  every few in 0..=20 {
+  every few in 0..=promised_top_up {
     every many: Cases {
       if many.count >= 0 and @is_enough(few, a, many.count, b) {
         few * a.budget(@demand.ingredient.details)

@@ -72,11 +72,13 @@ proof fn pair_bound_speaks_for_labels(
   cents: Int,
 ) {
   require item.is_covered_from(quotes, shortfall) and quotes.has(a) and quotes.has(b)
-  require every few in 0..=20 { mixes.pair_costs_at_least(few, a, b, shortfall, cents) }
+  require every few in 0..=promised_top_up {
+    mixes.pair_costs_at_least(few, a, b, shortfall, cents)
+  }
 
   claim item.costs_at_least(a.offer, b.offer, cents)
 
-  prove every few in 0..=20 {
+  prove every few in 0..=promised_top_up {
     every many: Cases {
       if many.count >= 0 and item.is_enough(few, a.offer, many.count, b.offer) {
         few * a.cents.value() + many.count * b.cents.value() >= cents
