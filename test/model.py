@@ -39,7 +39,12 @@ GRADES = "13/15 16/20 21/25 26/30 31/35 31/40 36/40 41/50 51/60 61/70 71/90".spl
 
 Ingredient = namedtuple("Ingredient", "ingredient unit form bare_unit density piece_weight yield_percent")
 Measure = namedtuple("Measure", "amount unit")
-Offer = namedtuple("Offer", "line supplier counts separators size drained cents per paid_for", defaults=["", None])
+Pack = namedtuple("Pack", "counts separators size drained")
+Offer = namedtuple("Offer", "line supplier pack cents per")  # The cents are for one `per`.
+Need = namedtuple("Need", "line measure")
+Lot = namedtuple("Lot", "line pack")
+# `usable` lists what may be usable in a case, and `paid_for` in one that's billed `case_cents`.
+Quote = namedtuple("Quote", "offer case_cents usable paid_for")
 rng = random.Random(1)
 
 
@@ -55,12 +60,17 @@ def ends(amount):
     return [Fraction(end) for end in amount.rstrip("g").split("-") if end]
 
 
+def unit_meant(item, written):
+    ounce = {"solid": "wtoz", "liquid": "floz"}.get(item.form)
+    unit = {"oz": ounce, "": item.bare_unit}.get(written, written)
+    if not unit:
+        raise Refused("form is needed" if written else "bare_unit is needed")
+    return unit
+
+
 def settle(item, measure):
     """Returns a measure's kind, and its ends in grams, milliliters or pieces."""
-    ounce = {"solid": "wtoz", "liquid": "floz"}.get(item.form)
-    unit = {"oz": ounce, "": item.bare_unit}.get(measure.unit, measure.unit)
-    if not unit:
-        raise Refused("form is needed" if measure.unit else "bare_unit is needed")
+    unit = unit_meant(item, measure.unit)
     amounts = [end * SIZES[unit] for end in ends(measure.amount)]
     if kind(unit) == "count" and any(amount % 1 for amount in amounts):
         raise Refused("pieces isn't a whole number")
@@ -74,54 +84,91 @@ def grams_in_one(item, measured):
     return grams
 
 
-def outcomes(item, offer, wanted):
+def convert(item, given, amounts, wanted):
+    """Takes amounts of one kind to the wanted unit, for every weight of a piece."""
+    if given != kind(wanted):
+        into, out_of = grams_in_one(item, given), grams_in_one(item, kind(wanted))
+        amounts = [a * b / c for a in amounts for b in into for c in out_of]
+    return [amount / SIZES[wanted] for amount in amounts]
+
+
+def outcomes(item, pack, wanted):
     """Lists a case's usable amount for every mix of extremes."""
-    given, amounts = settle(item, offer.size)
-    if offer.drained:
-        unit = "wtoz" if offer.drained.unit == "oz" else offer.drained.unit
+    given, amounts = settle(item, pack.size)
+    if pack.drained:
+        unit = "wtoz" if pack.drained.unit == "oz" else pack.drained.unit
         if unit not in WEIGHTS:
             raise Refused("needs a unit of weight")
-        drained = [end * WEIGHTS[unit] for end in ends(offer.drained.amount)]
+        drained = [end * WEIGHTS[unit] for end in ends(pack.drained.amount)]
         if given == "weight" or (given == "volume" and item.density):
             net = [amount * grams_in_one(item, given)[0] for amount in amounts]
             if drained[0] > net[0] or drained[-1] > net[-1]:
                 raise Refused("more than the net weight")
         if not given == kind(wanted) == "count":
             given, amounts = "weight", drained
-    if given != kind(wanted):
-        into, out_of = grams_in_one(item, given), grams_in_one(item, kind(wanted))
-        amounts = [a * b / c for a in amounts for b in into for c in out_of]
     share = Fraction(item.yield_percent.rstrip("%") or 100) / 100
-    return [a * math.prod(offer.counts) * share / SIZES[wanted] for a in amounts]
+    return [amount * math.prod(pack.counts) * share for amount in convert(item, given, amounts, wanted)]
 
 
-def priced(item, offer, wanted):
-    """Returns the offer with its case's price, and what may be usable in a case that's billed that."""
+def quote_for(item, offer, wanted):
+    pack, usable = offer.pack, outcomes(item, offer.pack, wanted)
     if offer.per in PER_CASE:
-        return offer._replace(paid_for=outcomes(item, offer, wanted))
-    unit, bills = unit_of_need(item, Measure("1", offer.per)), []
-    for amount, piece in itertools.product(offer.size.amount.split("-"), item.piece_weight.split("-")):
-        food, case = item._replace(piece_weight=piece), offer._replace(size=Measure(amount, offer.size.unit))
-        [net] = outcomes(food._replace(yield_percent=""), case._replace(drained=None), unit)
-        bills.append((net * offer.cents, food, case))
+        return Quote(offer, offer.cents, usable, paid_for=usable)
+    billed_unit, bills = unit_meant(item, offer.per), []
+    for amount, piece in itertools.product(pack.size.amount.split("-"), item.piece_weight.split("-")):
+        food, case = item._replace(piece_weight=piece), pack._replace(size=Measure(amount, pack.size.unit))
+        [net] = convert(food, *settle(food, case.size), billed_unit)
+        bills.append((net * math.prod(pack.counts) * offer.cents, food, case))
     most = max(bill for bill, *_ in bills)
-    paid_for = [usable for bill, food, case in bills if bill == most for usable in outcomes(food, case, wanted)]
-    return offer._replace(cents=math.ceil(most), paid_for=paid_for)
+    paid_for = [amount for bill, food, case in bills if bill == most for amount in outcomes(food, case, wanted)]
+    return Quote(offer, math.ceil(most), usable, paid_for)
 
 
-def may_be_fraction(offer):
-    fractions = FRACTIONS | PORTIONS if len(offer.counts) > 1 else FRACTIONS
-    return offer.separators[-1:] == ["/"] and (offer.counts[-1], ends(offer.size.amount)[0]) in fractions
+def may_be_fraction(pack):
+    fractions = FRACTIONS | PORTIONS if len(pack.counts) > 1 else FRACTIONS
+    return pack.separators[-1:] == ["/"] and (pack.counts[-1], ends(pack.size.amount)[0]) in fractions
 
 
-def has_part_of_a_pack(lot):
-    neighbors = zip(lot.counts, lot.separators, lot.counts[1:])
+def has_part_of_a_pack(pack):
+    neighbors = zip(pack.counts, pack.separators, pack.counts[1:])
     return any(mark == "/" and (top, bottom) in FRACTIONS for top, mark, bottom in neighbors)
 
 
-def is_grade(offer):
-    is_in_pieces = offer.size.unit in ("ct", "")
-    return offer.separators[-1:] == ["/"] and is_in_pieces and f"{offer.counts[-1]}/{offer.size.amount}" in GRADES
+def is_grade(pack):
+    is_in_pieces = pack.size.unit in ("ct", "")
+    return pack.separators[-1:] == ["/"] and is_in_pieces and f"{pack.counts[-1]}/{pack.size.amount}" in GRADES
+
+
+def read_pack(pack):
+    if may_be_fraction(pack):
+        raise Refused("may be a fraction")
+    if is_grade(pack):
+        raise Refused("grade")
+
+
+def read_offer(offer):
+    read_pack(offer.pack)
+    if offer.per in UNREADABLE_PERS:
+        raise Refused("isn't case, cs, or a unit")
+    return offer
+
+
+def read_lot(lot):
+    if has_part_of_a_pack(lot.pack):
+        raise Refused("fraction, so write the amount, or use an x for nesting")
+    read_pack(lot.pack)
+    return lot
+
+
+def unless_refused(rows, work, problems):
+    """Returns what `work` makes of each row. A row that it refuses adds a line and a reason instead."""
+    results = []
+    for row in rows:
+        try:
+            results.append(work(row))
+        except Refused as reason:
+            problems.append((row.line, str(reason)))
+    return results
 
 
 def random_ingredient(number):
@@ -136,19 +183,27 @@ def random_ingredient(number):
     )
 
 
-def random_offer(line):
+def random_pack():
     depth = rng.randrange(4)
     drained_unit = rng.choice([*WEIGHTS, "g", "oz", rng.choice(WRITTEN_UNITS)])
     drained = Measure(rng.choice(["240", "70-90", "2", "0.05-4.5"]), drained_unit)
     amount = rng.choice(["0.1", "2", "3", "4", "5", "8", "17", "20", "400", "2-3", "4.5-5.5", "20-25", "80-100"])
-    return Offer(
-        line,
-        supplier=in_any_case(f"dépôt {rng.randrange(40)}"),
+    return Pack(
         counts=rng.choices([1, 2, 3, 6, 12, 16], k=depth),
         separators=rng.choices("///xX×*", k=depth),
         size=Measure(amount, rng.choice(WRITTEN_UNITS)),
         drained=rng.choice([None, None, None, drained, drained]),
+    )
+
+
+def random_offer(line, has_per):
+    pers = [*PER_CASE * 2, *WEIGHTS, *VOLUMES, "oz", *UNREADABLE_PERS] if has_per else [""]
+    return Offer(
+        line,
+        supplier=in_any_case(f"dépôt {rng.randrange(40)}"),
+        pack=random_pack(),
         cents=rng.choice([1200, 2400, rng.randrange(1, 30_000)]),
+        per=rng.choice(pers),
     )
 
 
@@ -165,18 +220,18 @@ def typed_measure(measure):
     return measure.amount + rng.choice(["", " "]) + in_any_case(spelling)
 
 
-def typed_code(offer):
+def typed_code(pack):
     gap = rng.choice(["", " "])
-    code = "".join(f"{count}{gap}{mark}{gap}" for count, mark in zip(offer.counts, offer.separators))
-    code += typed_measure(offer.size)
-    if offer.drained:
-        code += f"{gap}({in_any_case(rng.choice(['dr', 'drained']))}{gap}{typed_measure(offer.drained)})"
+    code = "".join(f"{count}{gap}{mark}{gap}" for count, mark in zip(pack.counts, pack.separators))
+    code += typed_measure(pack.size)
+    if pack.drained:
+        code += f"{gap}({in_any_case(rng.choice(['dr', 'drained']))}{gap}{typed_measure(pack.drained)})"
     return code
 
 
-def house_code(offer):
-    nesting = "/".join(map(str, offer.counts)) + "x" if offer.counts else ""
-    return nesting + "".join(offer.size) + (f" (dr {''.join(offer.drained)})" if offer.drained else "")
+def house_code(pack):
+    nesting = "/".join(map(str, pack.counts)) + "x" if pack.counts else ""
+    return nesting + "".join(pack.size) + (f" (dr {''.join(pack.drained)})" if pack.drained else "")
 
 
 def rounded(number, places):
@@ -198,8 +253,8 @@ def shown(amounts, unit):
     return "-".join(rounded(end, 3).rstrip("0").rstrip(".") for end in extremes(amounts)) + f" {unit}"
 
 
-def usable_price(offer, unit):
-    prices = [Fraction(offer.cents, 100) / amount for amount in offer.paid_for]
+def usable_price(quote, unit):
+    prices = [Fraction(quote.case_cents, 100) / amount for amount in quote.paid_for]
     return "-".join(rounded(end, 4) for end in extremes(prices)) + f"/{unit}"
 
 
@@ -222,47 +277,38 @@ def check(arguments, expected_rows, left_out, unmet=(), uncounted=()):
         assert reason in message, (message, reason)
 
 
-def usable_offers(item, offers, unit, left_out):
-    quotes = []
-    for offer in offers:
-        try:
-            amounts = outcomes(item, offer, unit)
-            quotes.append((priced(item, offer, unit), amounts))
-        except Refused as reason:
-            left_out.append((offer.line, str(reason)))
-    return quotes
+def quotes_for(item, offers, unit, offer_problems):
+    return unless_refused(offers, lambda offer: quote_for(item, offer, unit), offer_problems)
 
 
 def check_rank(market, unread, options, key):
     rows, left_out = [], list(unread)
     for item, offers in market.items():
-        quotes = usable_offers(item, offers, item.unit, left_out)
-        for rank, (offer, amounts) in enumerate(sorted(quotes, key=lambda quote: key(*quote)), start=1):
-            sold = [f"s{offer.line}", house_code(offer), money(offer.cents)]
-            usable = [shown(amounts, item.unit), usable_price(offer, item.unit)]
+        for rank, quote in enumerate(sorted(quotes_for(item, offers, item.unit, left_out), key=key), start=1):
+            sold = [f"s{quote.offer.line}", house_code(quote.offer.pack), money(quote.case_cents)]
+            usable = [shown(quote.usable, item.unit), usable_price(quote, item.unit)]
             rows.append([item.ingredient, str(rank), *sold, *usable])
     check(["rank", "ingredients", "offers", *options], rows, left_out)
 
 
 def unit_of_need(item, need):
-    if not need.unit:
+    if not need.measure.unit:
         raise Refused("there's no unit")
-    measured, _ = settle(item, need)
-    return {"weight": "wtoz", "volume": "floz"}[measured] if need.unit == "oz" else need.unit
+    settle(item, need.measure)  # This refuses part of a piece.
+    return unit_meant(item, need.measure.unit)
 
 
 def best_order(item, offers, need, left_out):
     """Returns the cost of covering a need, and its row of the output."""
-    unit = unit_of_need(item, need)
-    choices = []
-    for offer, amounts in usable_offers(item, offers, unit, left_out):
-        cases = math.ceil(max(ends(need.amount)) / min(amounts))
-        choices.append((cases * offer.cents, offer.line, offer, cases, [cases * a for a in amounts]))
+    unit, needed = unit_of_need(item, need), ends(need.measure.amount)
+    quotes = quotes_for(item, offers, unit, left_out)
+    choices = [(quote, math.ceil(max(needed) / min(quote.usable))) for quote in quotes]
     if not choices:
         raise Refused(f"no offer of {item.ingredient} can be used")
-    cents, line, offer, cases, amounts = min(choices)
-    bought = [f"s{line}", house_code(offer), str(cases), shown(amounts, unit), money(cents)]
-    return cents, [item.ingredient, shown(ends(need.amount), unit), *bought]
+    quote, cases = min(choices, key=lambda choice: (choice[0].case_cents * choice[1], choice[0].offer.line))
+    cents, amounts = cases * quote.case_cents, [cases * amount for amount in quote.usable]
+    bought = [f"s{quote.offer.line}", house_code(quote.offer.pack), str(cases), shown(amounts, unit), money(cents)]
+    return cents, [item.ingredient, shown(needed, unit), *bought]
 
 
 def check_order(market, unread):
@@ -270,12 +316,12 @@ def check_order(market, unread):
     for item in rng.sample(list(market), len(market)):
         unit = rng.choice(WRITTEN_UNITS)
         for amount in rng.choices(["12", "4800", "18-21", "2.5"], k=rng.choice([1, 1, 2])):
-            need = Measure(amount, unit)
-            needs.append((in_any_case(item.ingredient), typed_measure(need)))
+            need = Need(len(needs) + 2, Measure(amount, unit))
+            needs.append((in_any_case(item.ingredient), typed_measure(need.measure)))
             try:
                 cents, row = best_order(item, market[item], need, left_out)
             except Refused as reason:
-                unmet.append((len(needs) + 1, str(reason)))
+                unmet.append((need.line, str(reason)))
                 continue
             rows.append(row)
             total += cents
@@ -291,56 +337,49 @@ def added_up(rows):
 
 def usable_needs(item, needs, unmet):
     """Returns the unit that an ingredient is measured in, and each usable row's amounts by its line."""
-    readable = []
-    for line, need in needs:
-        try:
-            readable.append((line, need, unit_of_need(item, need)))
-        except Refused as reason:
-            unmet.append((line, str(reason)))
-    unit = readable[0][2] if len({kind(unit) for *_, unit in readable}) == 1 else item.unit
-    untrimmed, usable = item._replace(yield_percent=""), {}
-    for line, need, _ in readable:
-        try:
-            usable[line] = outcomes(untrimmed, Offer(line, "", [], [], need, None, 0), unit)
-        except Refused as reason:
-            unmet.append((line, str(reason)))
-    return unit, usable
+    readable = unless_refused(needs, lambda need: (need, unit_of_need(item, need)), unmet)
+    unit = readable[0][1] if len({kind(unit) for _, unit in readable}) == 1 else item.unit
+
+    def converted(need):
+        return need.line, convert(item, *settle(item, need.measure), unit)
+
+    return unit, dict(unless_refused([need for need, _ in readable], converted, unmet))
 
 
 def best_mix(quotes, shortfall):
     """Returns the cases to buy of each quote."""
-    least = [min(amounts) for _, amounts in quotes]
+    least = [min(quote.usable) for quote in quotes]
     ways = [{only: math.ceil(shortfall / least[only])} for only in range(len(quotes))]
     for few, many in itertools.permutations(range(len(quotes)), 2):
         for cases in range(1, 21):
             ways.append({few: cases, many: max(1, math.ceil((shortfall - cases * least[few]) / least[many]))})
 
     def preference(way):
-        cents = sum(cases * quotes[index][0].cents for index, cases in way.items())
+        cents = sum(cases * quotes[index].case_cents for index, cases in way.items())
         return cents, len(way), [-way.get(index, 0) for index in range(len(quotes))]
 
-    return [(*quotes[index], cases) for index, cases in min(ways, key=preference).items()]
+    return [(quotes[index], cases) for index, cases in min(ways, key=preference).items()]
 
 
 def supplier_rows(bought):
     by_supplier, rows = {}, ["supplier ingredient pack cases price cost".split()]
-    for offer, item, cases in sorted(bought):
-        by_supplier.setdefault(offer.supplier.casefold(), []).append((offer, item, cases))
+    for quote, item, cases in sorted(bought, key=lambda purchase: purchase[0].offer.line):
+        by_supplier.setdefault(quote.offer.supplier.casefold(), []).append((quote, item, cases))
     for lines in by_supplier.values():
-        for offer, item, cases in lines:
-            costs = [money(offer.cents), money(cases * offer.cents)]
-            rows.append([offer.supplier, item.ingredient, house_code(offer), str(cases), *costs])
-        rows.append([lines[0][0].supplier, "subtotal", money(sum(n * offer.cents for offer, _, n in lines))])
-    return [*rows, ["total", money(sum(cases * offer.cents for offer, _, cases in bought))]]
+        for quote, item, cases in lines:
+            costs = [money(quote.case_cents), money(cases * quote.case_cents)]
+            rows.append([quote.offer.supplier, item.ingredient, house_code(quote.offer.pack), str(cases), *costs])
+        rows.append([lines[0][0].offer.supplier, "subtotal", money(sum(n * quote.case_cents for quote, _, n in lines))])
+    return [*rows, ["total", money(sum(cases * quote.case_cents for quote, _, cases in bought))]]
 
 
 def random_needs(items):
     needs, rows = {item: [] for item in items}, []
     for line, item in enumerate(rng.choices(items, k=2 * len(items)), start=2):
         amount = rng.choice(["12", "4800", "18-21", "2.5", "0.5-300", "9000000000000"])
-        need = Measure(amount, rng.choice(WRITTEN_UNITS))
-        needs[item].append((line, need))
-        rows.append((in_any_case(item.ingredient), typed_measure(need)))
+        need = Need(line, Measure(amount, rng.choice(WRITTEN_UNITS)))
+        needs[item].append(need)
+        rows.append((in_any_case(item.ingredient), typed_measure(need.measure)))
     save("needs", ["ingredient", "need"], rows)
     return needs
 
@@ -348,15 +387,11 @@ def random_needs(items):
 def random_stock(items, uncounted):
     stock, rows = {item: [] for item in items}, []
     for line, item in enumerate(rng.choices(items, k=2 * len(items)), start=2):
-        lot, zero = random_offer(line), rng.choice(["", "0", typed_measure(Measure("0.0", "kg"))])
+        lot, zero = Lot(line, random_pack()), rng.choice(["", "0", typed_measure(Measure("0.0", "kg"))])
         is_none = rng.random() < 0.2
-        rows.append((in_any_case(item.ingredient), zero if is_none else typed_code(lot)))
-        if is_none:
-            continue
-        if has_part_of_a_pack(lot):
-            uncounted.append((line, "fraction, so write the amount, or use an x for nesting"))
-        else:
-            file_pack(lot, stock[item], uncounted)
+        rows.append((in_any_case(item.ingredient), zero if is_none else typed_code(lot.pack)))
+        if not is_none:
+            stock[item] += unless_refused([lot], read_lot, uncounted)
     save("stock", ["ingredient", "have"], rows)
     return stock
 
@@ -369,16 +404,16 @@ def check_buy(market, unread):
         if not usable:
             continue
         needed = added_up(usable.values())
-        held = added_up([amounts for _, amounts in usable_offers(item, stock[item], unit, uncounted)])
+        held = added_up(unless_refused(stock[item], lambda lot: outcomes(item, lot.pack, unit), uncounted))
         mix = []
         if needed[1] > held[0]:
-            quotes = usable_offers(item, offers, unit, left_out)
+            quotes = quotes_for(item, offers, unit, left_out)
             if not quotes:
                 unmet += [(line, f"no offer of {item.ingredient} can be used") for line in usable]
                 continue
             mix = best_mix(quotes, needed[1] - held[0])
-        bought += [(offer, item, cases) for offer, _, cases in mix]
-        coming = added_up([[cases * amount for amount in amounts] for _, amounts, cases in mix])
+        bought += [(quote, item, cases) for quote, cases in mix]
+        coming = added_up([[cases * amount for amount in quote.usable] for quote, cases in mix])
         cells = [shown(amounts, unit) if any(amounts) else "-" for amounts in (needed, held, coming)]
         rows[min(usable)] = [item.ingredient, *cells]
     tables = [*(rows[line] for line in sorted(rows)), [""], *supplier_rows(bought)]
@@ -386,33 +421,20 @@ def check_buy(market, unread):
     check(arguments, tables, left_out, sorted(unmet), sorted(uncounted))
 
 
-def file_pack(offer, readable, unread):
-    if may_be_fraction(offer):
-        unread.append((offer.line, "may be a fraction"))
-    elif is_grade(offer):
-        unread.append((offer.line, "grade"))
-    elif offer.per in UNREADABLE_PERS:
-        unread.append((offer.line, "isn't case, cs, or a unit"))
-    else:
-        readable.append(offer)
-
-
 def main(size, has_per):
     columns = ["ingredient", "supplier", "pack", "price"] + (["per"] if has_per else [])
     items = [random_ingredient(number) for number in range(size)]
     market, rows, shared_rows, unread = {item: [] for item in items}, [], [], []
     for line, item in enumerate(rng.choices(items, k=10 * size), start=2):
-        offer, per_cell = random_offer(line), []
-        if has_per:
-            offer = offer._replace(per=rng.choice([*PER_CASE * 2, *WEIGHTS, *VOLUMES, "oz", *UNREADABLE_PERS]))
-            per_cell = [in_any_case(any_spelling(offer.per))]
-        rows.append((in_any_case(item.ingredient), f"s{line}", typed_code(offer), money(offer.cents), *per_cell))
+        offer = random_offer(line, has_per)
+        per_cell = [in_any_case(any_spelling(offer.per))] if has_per else []
+        rows.append((in_any_case(item.ingredient), f"s{line}", typed_code(offer.pack), money(offer.cents), *per_cell))
         shared_rows.append((rows[-1][0], offer.supplier, *rows[-1][2:]))
-        file_pack(offer, market[item], unread)
+        market[item] += unless_refused([offer], read_offer, unread)
     save("ingredients", Ingredient._fields, items)
     save("offers", columns, rows)
-    check_rank(market, unread, [], key=lambda offer, _: offer.cents / min(offer.paid_for))
-    check_rank(market, unread, ["--by", "quantity"], key=lambda _, amounts: -min(amounts))
+    check_rank(market, unread, [], key=lambda quote: quote.case_cents / min(quote.paid_for))
+    check_rank(market, unread, ["--by", "quantity"], key=lambda quote: -min(quote.usable))
     check_order(market, unread)
 
     # Until now each offer had a supplier of its own, which tells ties apart. buy needs some shared.
