@@ -75,7 +75,7 @@ pub proof fn fullest_costs_most(
     // The order survives the counts, the conversion and the price in turn.
     times_keeps_order(packed.item, full.item, items, items)
     (low, high) = (packed.item.times(items), full.item.times(items))
-    times_keeps_order(low, high, low_rate, high_rate)
+    times_keeps_order(low, high, low_rate, high_rate)  // the conversion
     times_keeps_order(low.times(low_rate), high.times(high_rate), base_price, base_price)
   }
 }
@@ -153,6 +153,8 @@ pub proof fn no_case_is_a_worse_buy(
       // The fullest case converts to the most that's billed, and to the least that's usable.
       rate_follows_piece(packed.piece, full.piece, net.unit.dimension, unit.dimension, known)
       rate_follows_piece(worst.piece, food.piece, kept.unit.dimension, wanted, known)
+
+      // So its rates give the highest bill for a usable unit.
       over_turns_order(to_billed, full_to_billed, full_to_wanted, to_wanted)
     }
 
